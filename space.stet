@@ -1,0 +1,179 @@
+// The heap's memory, and which parts of it are free. It knows nothing of counts or locals.
+//
+// Freeing a block only puts it on a list, since a program that frees an object will usually soon
+// want another of that size. Neighbors are merged by a sweep.
+
+import hint
+import sorted { SortedSet }
+import ./layout { Address, Header, max_words }
+
+// A free block of up to this many words is on a list of blocks of just its size.
+const max_small_size = 32
+
+// Fresh memory is taken this many words at a time, so capacity that's never needed costs nothing.
+const fresh_run_size = 1024
+
+const end_of_list = max_words
+
+pub type Space {
+  internal words: List<u64> = [],
+
+  // How long `words` may get, and how many of them are in objects.
+  pub readonly capacity: Address,
+  pub readonly used: Size = 0,
+
+  // The free run that blocks are cut from when no small block has the right size.
+  run_start: Address = 0,
+  run_end: Address = 0,
+
+  // The first free block of each small size. A block's first word has the address of the next.
+  small_blocks: [u32; max_small_size + 1] = [u32(end_of_list); max_small_size + 1],
+
+  // The size and address of each of the other free blocks.
+  large_blocks: SortedSet<(Int, Int)> = SortedSet.new(),
+}
+
+pub fn Space.new(capacity: Address) -> Space { Space { capacity } }
+
+pub fn Space.grow_to(edit self, capacity: Address) {
+  require capacity >= @capacity
+
+  @capacity = capacity
+}
+
+// Finds room for an object. The caller has to write its header and all of its fields.
+pub inline fn Space.allocate(edit self, size: Size) -> Address? {
+  if size <= max_small_size and @small_blocks[size] != end_of_list {
+    @used += size
+    return @pop_small_block(size)
+  }
+
+  if size > @run_end - @run_start and not @start_run(size) { return none }
+  address = @run_start
+  @run_start += size
+  @used += size
+  address
+}
+
+// Takes back an object's words, and erases its header.
+pub inline fn Space.free(edit self, address: Address, size: Size) {
+  @used -= size
+  @add_block(address, size)
+}
+
+// Whether the free blocks that could each hold `size` words add up to `total` words or more. It
+// leaves out the current run, which is empty after a sweep or an `allocate` that found no room.
+pub fn Space.has_room(self, size: Size, total: Size) -> Bool {
+  fresh = @capacity - @words.size
+  var found = if fresh >= size { fresh } else { 0 }
+  for (block_size, _) in @large_blocks.iter().at_least((size, 0)) {
+    if found >= total { return true }
+    found += block_size
+  }
+
+  for block_size in size..=max_small_size {
+    var address: Address = @small_blocks[block_size]
+    while found < total and address != end_of_list {
+      found += block_size
+      address = @next_block(address)
+    }
+  }
+
+  found >= total
+}
+
+// Shows each object's header to `keep`, which may change it, and frees the objects that it turns
+// down. All the free words between two objects become one block.
+pub fn Space.sweep(edit self, keep: fn(edit Header) -> Bool) {
+  (@run_start, @run_end) = (0, 0)
+  @small_blocks.fill(end_of_list)
+  @large_blocks.clear()
+
+  var address = 0, gap_start = 0
+  while address < @words.size {
+    var header = Header { bits: @words[address] }
+    if not header.is_valid() {
+      address += 1
+      continue
+    }
+
+    size = header.size()
+    if keep(edit header) {
+      @words[address] = header.bits
+      if gap_start < address { @add_block(gap_start, address - gap_start) }
+      gap_start = address + size
+    } else {
+      @words[address] = 0
+      @used -= size
+    }
+
+    address += size
+  }
+
+  @words.truncate(gap_start)
+}
+
+// Replaces the run with one of at least `size` words, and returns false if there's none. Splitting
+// a small block comes last, since it leaves scraps that few objects fit.
+fn Space.start_run(edit self, size: Size) -> Bool {
+  hint.no_inline()
+  @end_run()
+
+  if @large_blocks.iter().at_least((size, 0)).first() is some((block_size, address)) {
+    _ = @large_blocks.remove((block_size, address))
+    (@run_start, @run_end) = (address, address + block_size)
+    return true
+  }
+
+  if size <= @capacity - @words.size {
+    @run_start = @words.size
+    @run_end = min(@run_start + max(size, fresh_run_size), @capacity)
+    @words.grow_to(@run_end, 0)
+    return true
+  }
+
+  for block_size in size + 1..=max_small_size {
+    if @small_blocks[block_size] != end_of_list {
+      address = @pop_small_block(block_size)
+      (@run_start, @run_end) = (address, address + block_size)
+      return true
+    }
+  }
+
+  false
+}
+
+// Gives back what's left of the run. If that borders on fresh memory it rejoins it, so that objects
+// which are made one after another have no gaps between them.
+fn Space.end_run(edit self) {
+  if @run_end == @words.size {
+    @words.truncate(@run_start)
+  } else if @run_start < @run_end {
+    @add_block(@run_start, @run_end - @run_start)
+  }
+
+  (@run_start, @run_end) = (0, 0)
+}
+
+inline fn Space.add_block(edit self, address: Address, size: Size) {
+  if size <= max_small_size {
+    @words[address] = u64(@small_blocks[size]) << 32
+    @small_blocks[size] = u32(address)
+  } else {
+    @add_large_block(address, size)
+  }
+}
+
+fn Space.add_large_block(edit self, address: Address, size: Size) {
+  hint.no_inline()
+  @words[address] = 0
+  _ = @large_blocks.add((size, address))
+}
+
+fn Space.pop_small_block(edit self, size: Size) -> Address {
+  address: Address = @small_blocks[size]
+  @small_blocks[size] = u32(@next_block(address))
+  address
+}
+
+fn Space.next_block(self, address: Address) -> Address { Int(@words[address] >> 32) }

@@ -1,0 +1,83 @@
+// Allocates a block, and writes a header there as the heap would.
+fn Space.place(edit self, size: Size, tag: u8 = 0) -> Address? {
+  address = try @allocate(size)
+  @words[address] = Header.new(tag, size - 1, 0).bits
+  address
+}
+
+fn Space.merge(edit self) { @sweep((edit _) => true) }
+
+test "a freed block goes to the next object of its size" {
+  var space = Space.new(1000)
+  expect space.place(3) == 0 and space.place(4) == 3
+  space.free(0, 3)
+  expect space.place(2) == 7 and space.place(3) == 0
+}
+
+test "objects of one size fill the space to its last word" {
+  size = each(1, 3, 32, 33, 600, 1025)
+  var space = Space.new(size * 50)
+  for n in 0..50 { expect space.place(size) == n * size }
+  expect space.place(1) is none and space.used == space.capacity
+
+  space.grow_to(size * 51)
+  expect space.place(size) == 50 * size
+}
+
+test "a large object takes the smallest block that it fits" {
+  var space = Space.new(193)
+  for size in [90, 1, 40, 1, 60, 1] { _ = space.place(size) }
+  for (address, size) in [(0, 90), (91, 40), (132, 60)] { space.free(address, size) }
+  expect space.place(50) == 132 and space.place(90) == 0 and space.place(41) is none
+}
+
+test "a sweep frees what isn't kept, and merges it with its neighbors" {
+  var space = Space.new(12)
+  for size in [3, 2, 3, 4] { _ = space.place(size) }
+  space.free(0, 3)
+  space.free(5, 3)
+  expect space.has_room(3, 6) and not space.has_room(3, 7) and space.place(8) is none
+
+  space.sweep((edit header) => header.size() != 2)
+  expect space.used == 4 and space.place(8) == 0
+}
+
+type BlockSize = Int where 1 <= it <= 70
+type Step = allocate(BlockSize) | free(u8) | merge
+
+// The lengths of the stretches of free words.
+fn gaps(is_taken: [Bool]) -> List<Int> { is_taken.split_where(taken => taken).map(gap => gap.size) }
+
+test "blocks never overlap, and no free word is lost" (capacity: u8, steps: List<Step>) {
+  var space = Space.new(capacity), is_taken = List.filled(capacity, false)
+  var blocks = List<(Int, Int)>()
+  for step in steps {
+    match step {
+      :allocate(size) => if space.place(size) is some(address) {
+        expect not is_taken[address..address + size].has(true)
+        is_taken[address..address + size].fill(true)
+        blocks.push((address, size))
+      } else {
+        expect not space.has_room(size, size)
+      }
+      :free(pick) => if not blocks.is_empty() {
+        (address, size) = blocks.remove(Int(pick) % blocks.size)
+        space.free(address, size)
+        is_taken[address..address + size].fill(false)
+      }
+      :merge => {
+        space.merge()
+        for size in [1, 2, 32, 33, 70] {
+          room = gaps(is_taken).filter(gap => gap >= size).sum()
+          expect space.has_room(size, room) and not space.has_room(size, room + 1)
+        }
+      }
+    }
+
+    expect space.used == is_taken.count(taken => taken)
+  }
+
+  // Even without a merge, every free word can still be handed out.
+  for _ in 0..capacity - space.used { expect space.place(1) is not none }
+  expect space.place(1) is none
+}
