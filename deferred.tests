@@ -1,0 +1,89 @@
+import sim
+import tasks
+
+fn int(number: Int) -> Value { Value.of_int(number) }
+
+// Pushes an object with `count` fields, which all point at the target.
+fn Heap.push_holder(edit self, target: Value, count: Size) -> Value {
+  for _ in 0..count { @push(target) }
+  @pack(0, count)
+}
+
+test "locals are reached by slot, or from the top" {
+  var heap = Heap.new()
+  for n in 0..4 { heap.push(int(n)) }
+  heap.set_local(1, int(9))
+  expect heap.pop() == int(3) and heap.peek() == int(2) and heap.peek(1) == int(9)
+  heap.pop_to(1)
+  expect heap.stack_size() == 1 and heap.local(0) == int(0)
+}
+
+test "a new object is on the stack, with nil in its fields" {
+  var heap = Heap.new()
+  object = heap.push_new(7, 2)
+  expect heap.peek() == object and object.tag() == 7 and heap.field_count(object) == 2
+  expect heap.field(object, 0).is_nil() and heap.field(object, 1).is_nil()
+}
+
+test "pack turns the top locals into fields" {
+  var heap = Heap.new()
+  for n in 0..3 { heap.push(int(n)) }
+  pair = heap.pack(0, 2)
+  expect heap.locals == [int(0), pair]
+  expect heap.field(pair, 0) == int(1) and heap.field(pair, 1) == int(2)
+}
+
+test "fields are counted, and locals aren't" {
+  var heap = Heap.new()
+  target = heap.push_new(0, 0)
+  heap.push(target)
+  expect heap.count(target) == 0
+
+  holder = heap.push_holder(target, 2)
+  expect heap.count(target) == 2
+  heap.set_field(holder, 0, holder)
+  expect heap.count(target) == 1 and heap.count(holder) == 1
+}
+
+test "the seventh field makes a count stick" {
+  var heap = Heap.new()
+  target = heap.push_new(0, 0)
+  holder = heap.push_holder(target, 6)
+  heap.set_field(holder, 0, target)
+  expect heap.count(target) == 6
+
+  _ = heap.push_holder(target, 1)
+  for index in 0..6 { heap.set_field(holder, index, Value.nil()) }
+  expect heap.count(target) is none
+}
+
+test "an object that doesn't fit leaves its fields on the stack" {
+  var heap = Heap.new(Options { max_words: 4 })
+  first = heap.push_new(0, 1)
+  heap.push(int(5))
+  full = OutOfMemory { needed_words: 3, used_words: 2, max_words: 4 }
+  expect heap.pack(0, 2) fails full
+  expect heap.locals == [first, int(5)] and heap.count(first) == 0
+  expect "{full}" == "no room for an object of 3 words: 2 are in use, and max_words is 4"
+}
+
+fn panics(work: fn() fails OutOfMemory) -> Bool {
+  tasks.isolated(() => work()) catch tasks.StopReport(_) { return true }
+  false
+}
+
+test "a field that isn't there can't be read or written" {
+  sim.allow_panics(2)
+  expect panics(() => {
+    var heap = Heap.new()
+    object = heap.push_new(0, 1)
+    heap.push_new(0, 1)
+    heap.set_field(object, 1, int(0))
+  })
+
+  expect panics(() => {
+    var heap = Heap.new()
+    heap.push_new(0, 1)
+    _ = heap.field(Value.nil(), 0)
+  })
+}
