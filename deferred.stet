@@ -5,8 +5,8 @@
 
 pub module
 
-import ./layout { Address, Header }
-import ./space { Space }
+import ./layout { Address }
+import ./objects { Objects }
 
 pub type Value = layout.Value
 pub type Int63 = layout.Int63
@@ -27,17 +27,10 @@ OutOfMemory is Shown {
   }
 }
 
-pub type Heap {
-  options: Options,
-  space: Space,
-  locals: List<Value> = [],
-
-  // Objects made so far. The low bits stamp each new one.
-  allocated: Int = 0,
-}
+pub type Heap { options: Options, objects: Objects, locals: List<Value> = [] }
 
 pub fn Heap.new(options: Options = Options {}) -> Heap {
-  Heap { options, space: Space.new(options.max_words) }
+  Heap { options, objects: Objects.new(options.max_words) }
 }
 
 // The number of locals. Slot 0 is at the bottom of the stack.
@@ -92,9 +85,8 @@ spec fn only_locals_differ(a: Heap, b: Heap) -> Bool {
 // Makes an object whose fields are all nil, pushes it and returns it. The tag is for the caller,
 // to tell its kinds of object apart.
 pub fn Heap.push_new(edit self, tag: u8, field_count: Size) -> ignorable Value fails OutOfMemory {
-  object = @allocate(tag, field_count)
-  first_field = object.address() + 1
-  @space.words[first_field..first_field + field_count].fill(Value.nil().bits)
+  address = @allocate(field_count + 1)
+  object = @objects.make_empty(address, tag, field_count)
   @locals.push(object)
   object
 }
@@ -104,14 +96,9 @@ pub fn Heap.push_new(edit self, tag: u8, field_count: Size) -> ignorable Value f
 pub fn Heap.pack(edit self, tag: u8, field_count: Size) -> ignorable Value fails OutOfMemory {
   require field_count <= @stack_size()
 
-  object = @allocate(tag, field_count)
+  address = @allocate(field_count + 1)
   first_slot = @locals.size - field_count
-  for index in 0..field_count {
-    value = @locals[first_slot + index]
-    @retain(value)
-    @space.words[object.address() + 1 + index] = value.bits
-  }
-
+  object = @objects.make(address, tag, @locals[first_slot..])
   @locals.truncate(first_slot)
   @locals.push(object)
   object
@@ -119,79 +106,30 @@ pub fn Heap.pack(edit self, tag: u8, field_count: Size) -> ignorable Value fails
 
 // Whether the value refers to an object that hasn't been freed. It can be fooled if that address
 // has gone to an object with the same tag, made a multiple of 65,536 objects later.
-pub fn Heap.has(self, value: Value) -> Bool {
-  value.is_object()
-    and @space.words.get(value.address()) is some(bits)
-    and Header { bits }.matches(value)
+pub fn Heap.has(self, value: Value) -> Bool { @objects.has(value) }
+
+// This and the next three panic if they're given anything but a live object as `object`, a freed
+// one as `value`, or an index that the object doesn't have.
+pub fn Heap.field_count(self, object: Value) -> Size {
+  @objects.checked_header(object).field_count()
 }
 
-pub fn Heap.field_count(self, object: Value) -> Size { @checked_header(object).field_count() }
-
-pub fn Heap.field(self, object: Value, index: Size) -> Value {
-  Value { bits: @space.words[@field_address(object, index)] }
-}
+pub fn Heap.field(self, object: Value, index: Size) -> Value { @objects.field(object, index) }
 
 pub fn Heap.set_field(edit self, object: Value, index: Size, value: Value) {
-  address = @field_address(object, index)
-  previous = Value { bits: @space.words[address] }
-
-  // The count goes down first, so that storing what's already there can't make it stick.
-  @release(previous)
-  @retain(value)
-  @space.words[address] = value.bits
+  @objects.set_field(object, index, value)
 }
 
 // The number of fields that point at the object, or none if its count is stuck.
 pub fn Heap.count(self, object: Value) -> Size? {
-  count = @checked_header(object).count()
+  count = @objects.checked_header(object).count()
   if count == layout.stuck_count { none } else { count }
 }
 
-// Makes an object, and leaves its fields for the caller to write.
-inline fn Heap.allocate(edit self, tag: u8, field_count: Size) -> Value fails OutOfMemory {
-  size = field_count + 1
-  address = @space.allocate(size) else fail @out_of_memory(size)
-  header = Header.new(tag, field_count, u16.wrap(@allocated))
-  @set_header(address, header)
-  @allocated += 1
-  header.reference(address)
+inline fn Heap.allocate(edit self, size: Int) -> Address fails OutOfMemory {
+  @objects.space.allocate(size) else fail @out_of_memory(size)
 }
 
 fn Heap.out_of_memory(self, needed_words: Int) -> OutOfMemory {
-  OutOfMemory { needed_words, used_words: @space.used, max_words: @options.max_words }
-}
-
-// Counts a field that now holds the value.
-inline fn Heap.retain(edit self, value: Value) {
-  if value.is_object() {
-    @set_header(value.address(), @checked_header(value).incremented())
-  }
-}
-
-// Stops counting a field that held the value.
-inline fn Heap.release(edit self, value: Value) {
-  if value.is_object() {
-    @set_header(value.address(), @header(value.address()).decremented())
-  }
-}
-
-inline fn Heap.field_address(self, object: Value, index: Size) -> Size {
-  if index >= @field_count(object) { panic("the object has no field with that index") }
-  object.address() + 1 + index
-}
-
-// For a reference that comes from the caller. One that's read from a field was checked when it was
-// stored, and has been counted since.
-inline fn Heap.checked_header(self, object: Value) -> Header {
-  if not @has(object) {
-    panic("not an object, or one that was freed while no local could reach it")
-  }
-
-  @header(object.address())
-}
-
-fn Heap.header(self, address: Address) -> Header { Header { bits: @space.words[address] } }
-
-fn Heap.set_header(edit self, address: Address, header: Header) {
-  @space.words[address] = header.bits
+  OutOfMemory { needed_words, used_words: @objects.space.used, max_words: @options.max_words }
 }
