@@ -1,10 +1,12 @@
 // A reference-counted heap for an interpreter, which only counts the references in objects' fields.
 //
 // The interpreter keeps its locals and temporaries on the heap's stack, where moving them costs no
-// counting.
+// counting. A count of zero then doesn't mean that an object is dead, so the object is parked in a
+// table. A batch scans the stack once, and frees all the parked objects that it didn't see there.
 
 pub module
 
+import hint
 import ./layout { Address }
 import ./objects { Objects }
 
@@ -14,7 +16,22 @@ pub type Int63 = layout.Int63
 // An amount of memory, in words of 8 bytes. An object takes one, and one more for each field.
 pub type Words = Int where 0 <= it <= layout.max_words
 
-pub data Options { max_words: Words = layout.max_words }
+pub type BatchSize = Size where it >= 1
+
+pub data Options {
+  max_words: Words = layout.max_words,
+
+  // How many objects are parked between one batch and the next. If the last batch saw more locals
+  // than this, it's that many instead, so that a deep stack isn't scanned too often.
+  batch_size: BatchSize = 1024,
+}
+
+pub data Stats {
+  objects: Int,  // This includes the dead ones that haven't been freed yet.
+  used_words: Int,
+  batches: Int,
+  freed_by_batches: Int,
+}
 
 // There's no stretch of `needed_words` that's free. Objects never move, so that can happen while
 // the free words add up to more.
@@ -27,10 +44,20 @@ OutOfMemory is Shown {
   }
 }
 
-pub type Heap { options: Options, objects: Objects, locals: List<Value> = [] }
+pub type Heap {
+  options: Options,
+  objects: Objects,
+  locals: List<Value> = [],
+
+  // How many objects have to be parked for the next allocation to run a batch.
+  table_limit: Int,
+
+  batches: Int = 0,
+  freed_by_batches: Int = 0,
+}
 
 pub fn Heap.new(options: Options = Options {}) -> Heap {
-  Heap { options, objects: Objects.new(options.max_words) }
+  Heap { options, objects: Objects.new(options.max_words), table_limit: options.batch_size }
 }
 
 // The number of locals. Slot 0 is at the bottom of the stack.
@@ -126,7 +153,37 @@ pub fn Heap.count(self, object: Value) -> Size? {
   if count == layout.stuck_count { none } else { count }
 }
 
+pub fn Heap.stats(self) -> Stats {
+  Stats {
+    objects: @objects.made - @freed_by_batches,
+    used_words: @objects.space.used,
+    batches: @batches,
+    freed_by_batches: @freed_by_batches,
+  }
+}
+
+// Runs a batch now. It frees every object that no local holds and whose count is zero, and then
+// those that only they pointed at. Dead cycles and objects with stuck counts are left.
+pub fn Heap.clear_table(edit self) {
+  hint.no_inline()
+  @freed_by_batches += @objects.clear_table(@locals)
+  @batches += 1
+  @schedule_batch()
+}
+
+fn Heap.schedule_batch(edit self) {
+  @table_limit = @objects.parked_count() + max(@options.batch_size, @locals.size)
+}
+
+// Finds a block for a new object. Nothing else frees objects without being asked to.
 inline fn Heap.allocate(edit self, size: Int) -> Address fails OutOfMemory {
+  if @objects.parked_count() >= @table_limit { @clear_table() }
+  @objects.space.allocate(size) else @allocate_when_full(size)
+}
+
+fn Heap.allocate_when_full(edit self, size: Int) -> Address fails OutOfMemory {
+  hint.no_inline()
+  @clear_table()
   @objects.space.allocate(size) else fail @out_of_memory(size)
 }
 

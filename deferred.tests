@@ -67,6 +67,66 @@ test "an object that doesn't fit leaves its fields on the stack" {
   expect "{full}" == "no room for an object of 3 words: 2 are in use, and max_words is 4"
 }
 
+test "an object that only a local holds outlasts every batch, and goes once it's popped" {
+  var heap = Heap.new()
+  object = heap.push_new(0, 1)
+  for _ in 0..3 { heap.clear_table() }
+  expect heap.has(object) and heap.count(object) == 0
+
+  heap.pop()
+  expect heap.has(object)
+  heap.clear_table()
+  expect not heap.has(object) and heap.stats().used_words == 0
+}
+
+test "a batch frees a chain as far as the link that a local holds" {
+  var heap = Heap.new()
+  last = heap.push_new(0, 0)
+  middle = heap.pack(0, 1)
+  for _ in 0..5 { heap.pack(0, 1) }
+  heap.clear_table()
+
+  heap.set_local(0, middle)
+  heap.clear_table()
+  expect heap.stats().freed_by_batches == 5 and heap.has(last) and heap.count(middle) == 0
+}
+
+test "an object that drops to zero again and again is parked once" {
+  var heap = Heap.new()
+  target = heap.push_new(0, 0)
+  holder = heap.push_new(0, 1)
+  for _ in 0..10 {
+    heap.set_field(holder, 0, target)
+    heap.set_field(holder, 0, Value.nil())
+  }
+
+  expect heap.objects.parked_count() == 2
+}
+
+test "a batch runs once enough objects are parked" {
+  var heap = Heap.new(Options { batch_size: 10 })
+  for n in 0..35 {
+    heap.push_new(0, 2)
+    heap.pop()
+    expect heap.stats().batches == n / 10 and heap.stats().objects == n % 10 + 1
+  }
+}
+
+test "a deep stack makes the batches larger" {
+  var heap = Heap.new(Options { batch_size: 1 })
+  for _ in 0..1000 { heap.push_new(0, 0) }
+  expect heap.stats().batches == 10
+}
+
+test "a full heap runs a batch early, and keeps the locals that are being packed" {
+  var heap = Heap.new(Options { max_words: 4 })
+  heap.push_new(0, 1)
+  heap.pop()
+  inner = heap.push_new(0, 1)
+  outer = heap.pack(0, 1)
+  expect heap.stats().batches == 1 and heap.has(inner) and heap.field(outer, 0) == inner
+}
+
 fn panics(work: fn() fails OutOfMemory) -> Bool {
   tasks.isolated(() => work()) catch tasks.StopReport(_) { return true }
   false
@@ -85,5 +145,39 @@ test "a field that isn't there can't be read or written" {
     var heap = Heap.new()
     heap.push_new(0, 1)
     _ = heap.field(Value.nil(), 0)
+  })
+}
+
+// Returns a reference to a freed object, whose address has gone to the object in slot 0.
+fn Heap.stale_reference(edit self) -> Value {
+  stale = @push_new(0, 1)
+  @pop()
+  @clear_table()
+  @push_new(0, 1)
+  stale
+}
+
+test "a freed object isn't mistaken for the one that took its place" {
+  var heap = Heap.new()
+  stale = heap.stale_reference()
+  expect stale.address() == heap.peek().address() and stale != heap.peek() and not heap.has(stale)
+}
+
+type Misuse = read | store | keep_on_stack
+
+test "using a freed object panics" {
+  sim.allow_panics(1)
+  misuse = each(Misuse.all)
+  expect panics(() => {
+    var heap = Heap.new()
+    stale = heap.stale_reference()
+    match misuse {
+      :read => _ = heap.field(stale, 0)
+      :store => heap.set_field(heap.peek(), 0, stale)
+      :keep_on_stack => {
+        heap.push(stale)
+        heap.clear_table()
+      }
+    }
   })
 }

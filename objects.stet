@@ -1,10 +1,15 @@
-// Objects and their counts. The stack isn't here, so nothing in this module can change a local.
+// Objects, their counts and the table of those at zero. The stack is only lent to this module, so
+// nothing here can change a local.
 
 import ./layout { Address, Header, Value }
 import ./space { Space }
 
 pub type Objects {
   pub space: Space,
+
+  // The addresses of the parked objects, once each. Every object whose count is zero is here. One
+  // whose count has gone up since stays until the next batch, as finding it would take a search.
+  table: List<u32> = [],
 
   // Objects made so far. The low bits stamp each new one.
   pub readonly made: Int = 0,
@@ -31,6 +36,7 @@ pub inline fn Objects.make(edit self, address: Address, tag: u8, fields: [Value]
 inline fn Objects.add_header(edit self, address: Address, tag: u8, field_count: Size) -> Value {
   header = Header.new(tag, field_count, u16.wrap(@made))
   @set_header(address, header)
+  @table.push(u32(address))
   @made += 1
   header.reference(address)
 }
@@ -79,7 +85,53 @@ inline fn Objects.retain(edit self, value: Value) {
 // Stops counting a field that held the value.
 inline fn Objects.release(edit self, value: Value) {
   if not value.is_object() { return }
-  @set_header(value.address(), @header(value.address()).decremented())
+  @set_header_and_park(value.address(), @header(value.address()).decremented())
+}
+
+// Stores an object's header, and parks the object if its count is zero.
+inline fn Objects.set_header_and_park(edit self, address: Address, header: Header) {
+  if header.count() == 0 and not header.is_parked() {
+    @set_header(address, header.parked())
+    @table.push(u32(address))
+  } else {
+    @set_header(address, header)
+  }
+}
+
+pub fn Objects.parked_count(self) -> Size { @table.size }
+
+// Frees the parked objects that neither a field nor a local holds, and returns how many went.
+pub fn Objects.clear_table(edit self, locals: [Value]) -> Int {
+  for local in locals {
+    if local.is_object() {
+      @set_header(local.address(), @checked_header(local).marked())
+    }
+  }
+
+  // Freeing an object parks those that it brings to zero, so a long chain needs no recursion.
+  var freed = 0
+  while @table.pop() is some(address) {
+    header = @header(address)
+    if header.count() > 0 or header.is_marked() {
+      @set_header(address, header.unparked())
+    } else {
+      for index in 1..header.size() { @release(@value_at(address + index)) }
+      @space.free(address, header.size())
+      freed += 1
+    }
+  }
+
+  @refill_table(locals)
+  freed
+}
+
+// Unmarks the objects that locals hold, and parks those with no count. Nothing tells the heap when
+// such a local goes, so they have to be looked at in every batch.
+fn Objects.refill_table(edit self, locals: [Value]) {
+  for local in locals {
+    if not local.is_object() { continue }
+    @set_header_and_park(local.address(), @header(local.address()).unmarked())
+  }
 }
 
 fn Objects.value_at(self, address: Size) -> Value { Value { bits: @space.words[address] } }
