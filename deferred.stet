@@ -3,6 +3,7 @@
 // The interpreter keeps its locals and temporaries on the heap's stack, where moving them costs no
 // counting. A count of zero then doesn't mean that an object is dead, so the object is parked in a
 // table. A batch scans the stack once, and frees all the parked objects that it didn't see there.
+// Counts have three bits and stick at seven, and a full trace repairs them and frees dead cycles.
 
 pub module
 
@@ -31,6 +32,8 @@ pub data Stats {
   used_words: Int,
   batches: Int,
   freed_by_batches: Int,
+  traces: Int,
+  freed_by_traces: Int,
 }
 
 // There's no stretch of `needed_words` that's free. Objects never move, so that can happen while
@@ -54,6 +57,8 @@ pub type Heap {
 
   batches: Int = 0,
   freed_by_batches: Int = 0,
+  traces: Int = 0,
+  freed_by_traces: Int = 0,
 }
 
 pub fn Heap.new(options: Options = Options {}) -> Heap {
@@ -155,10 +160,12 @@ pub fn Heap.count(self, object: Value) -> Size? {
 
 pub fn Heap.stats(self) -> Stats {
   Stats {
-    objects: @objects.made - @freed_by_batches,
+    objects: @objects.made - @freed_by_batches - @freed_by_traces,
     used_words: @objects.space.used,
     batches: @batches,
     freed_by_batches: @freed_by_batches,
+    traces: @traces,
+    freed_by_traces: @freed_by_traces,
   }
 }
 
@@ -168,6 +175,14 @@ pub fn Heap.clear_table(edit self) {
   hint.no_inline()
   @freed_by_batches += @objects.clear_table(@locals)
   @batches += 1
+  @schedule_batch()
+}
+
+// Runs a full trace now. It frees every object that the locals can't reach, and unsticks each count
+// that fewer than seven fields are left to account for.
+pub fn Heap.collect(edit self) {
+  @freed_by_traces += @objects.full_trace(@locals)
+  @traces += 1
   @schedule_batch()
 }
 

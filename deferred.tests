@@ -127,6 +127,64 @@ test "a full heap runs a batch early, and keeps the locals that are being packed
   expect heap.stats().batches == 1 and heap.has(inner) and heap.field(outer, 0) == inner
 }
 
+// Pushes two objects that point at each other, and returns the one on top.
+fn Heap.push_cycle(edit self) -> ignorable Value {
+  first = @push_new(0, 1)
+  second = @push_holder(first, 1)
+  @set_field(first, 0, second)
+  second
+}
+
+test "a dead cycle outlasts a batch, but not a trace" {
+  var heap = Heap.new()
+  live = heap.push_cycle()
+  dead = heap.push_cycle()
+  heap.pop_to(1)
+  heap.clear_table()
+  expect heap.has(dead) and heap.stats().traces == 0
+
+  heap.collect()
+  expect not heap.has(dead) and heap.count(live) == 1
+  expect heap.stats().freed_by_traces == 2 and heap.stats().objects == 2
+}
+
+test "a trace unsticks a count, unless seven fields still point at the object" {
+  var heap = Heap.new()
+  target = heap.push_new(0, 0)
+  holder = heap.push_holder(target, 9)
+  left = each(0..=9)
+  for index in left..9 { heap.set_field(holder, index, Value.nil()) }
+  expect heap.count(target) is none
+
+  heap.collect()
+  expect heap.count(target) == if left < 7 { some(left) } else { none }
+}
+
+test "an object that only a dead cycle pointed at is parked by the trace" {
+  var heap = Heap.new()
+  target = heap.push_new(0, 0)
+  cycle = heap.push_holder(target, 2)
+  heap.set_field(cycle, 0, cycle)
+  heap.pop()
+  heap.collect()
+  expect heap.count(target) == 0
+
+  heap.pop()
+  heap.clear_table()
+  expect heap.stats().objects == 0
+}
+
+test "a trace doesn't take an integer for a reference or a header" {
+  var heap = Heap.new()
+  dead = heap.push_new(0, 0)
+  heap.pop()
+  heap.push(int(Int(dead.bits >> 1)))
+  heap.push(int(Int(heap.objects.checked_header(dead).bits >> 1)))
+  heap.pack(0, 2)
+  heap.collect()
+  expect not heap.has(dead) and heap.stats().objects == 1
+}
+
 fn panics(work: fn() fails OutOfMemory) -> Bool {
   tasks.isolated(() => work()) catch tasks.StopReport(_) { return true }
   false
@@ -163,7 +221,7 @@ test "a freed object isn't mistaken for the one that took its place" {
   expect stale.address() == heap.peek().address() and stale != heap.peek() and not heap.has(stale)
 }
 
-type Misuse = read | store | keep_on_stack
+type Misuse = read | store | scan | follow
 
 test "using a freed object panics" {
   sim.allow_panics(1)
@@ -174,9 +232,13 @@ test "using a freed object panics" {
     match misuse {
       :read => _ = heap.field(stale, 0)
       :store => heap.set_field(heap.peek(), 0, stale)
-      :keep_on_stack => {
+      :scan => {
         heap.push(stale)
         heap.clear_table()
+      }
+      :follow => {
+        heap.push(stale)
+        heap.collect()
       }
     }
   })

@@ -155,6 +155,14 @@ pub fn Header.unmarked(self) -> Header {
   Header { bits: @bits & ~marked_bit }
 }
 
+// For an object that a trace has just reached, and whose references it will count afresh.
+pub fn Header.reached(self) -> Header {
+  claim result.count() == 0 and result.is_marked() and not result.is_parked()
+  claim differ_only_in(count_bits | marked_bit | parked_bit, self, result)
+
+  Header { bits: (@bits & ~(count_bits | parked_bit)) | marked_bit }
+}
+
 spec fn differ_only_in(mask: u64, a: Header, b: Header) -> Bool {
   (a.bits & ~mask) == (b.bits & ~mask)
 }

@@ -125,6 +125,45 @@ pub fn Objects.clear_table(edit self, locals: [Value]) -> Int {
   freed
 }
 
+// Frees every object that the locals can't reach, counts the references to the rest afresh, and
+// returns how many went.
+pub fn Objects.full_trace(edit self, locals: [Value]) -> Int {
+  // The table is rebuilt at the end. Till then it holds the objects whose fields are still to be
+  // read.
+  @table.clear()
+  for local in locals {
+    if not local.is_object() { continue }
+    @set_header(local.address(), @reach(local.address(), @checked_header(local)))
+  }
+
+  while @table.pop() is some(address) {
+    for index in 1..@header(address).size() {
+      value = @value_at(address + index)
+      if not value.is_object() { continue }
+      @set_header(value.address(), @reach(value.address(), @header(value.address())).incremented())
+    }
+  }
+
+  var freed = 0
+  @space.sweep((edit header) => {
+    is_reachable = header.is_marked()
+    freed += Int(not is_reachable)
+    header = header.unmarked()
+    is_reachable
+  })
+
+  @refill_table(locals)
+  freed
+}
+
+// Returns the header that an object has once the trace has come to it, and queues it the first
+// time.
+inline fn Objects.reach(edit self, address: Address, header: Header) -> Header {
+  if header.is_marked() { return header }
+  @table.push(u32(address))
+  header.reached()
+}
+
 // Unmarks the objects that locals hold, and parks those with no count. Nothing tells the heap when
 // such a local goes, so they have to be looked at in every batch.
 fn Objects.refill_table(edit self, locals: [Value]) {
