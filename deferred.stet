@@ -20,6 +20,9 @@ pub type Words = Int where 0 <= it <= layout.max_words
 pub type BatchSize = Size where it >= 1
 
 pub data Options {
+  // The heap starts with the smaller of these two, and grows when a full trace leaves it over half
+  // full. The stack and the table are kept outside it.
+  initial_words: Words = 1 << 16,
   max_words: Words = layout.max_words,
 
   // How many objects are parked between one batch and the next. If the last batch saw more locals
@@ -30,6 +33,7 @@ pub data Options {
 pub data Stats {
   objects: Int,  // This includes the dead ones that haven't been freed yet.
   used_words: Int,
+  capacity_words: Int,
   batches: Int,
   freed_by_batches: Int,
   traces: Int,
@@ -60,9 +64,12 @@ pub type Heap {
   traces: Int = 0,
   freed_by_traces: Int = 0,
 }
+  // Apart from `collect`, only making an object can start a full trace.
+  claim every pub method except [collect, push_new, pack] { Objects.full_trace never called }
 
 pub fn Heap.new(options: Options = Options {}) -> Heap {
-  Heap { options, objects: Objects.new(options.max_words), table_limit: options.batch_size }
+  objects = Objects.new(min(options.initial_words, options.max_words))
+  Heap { options, objects, table_limit: options.batch_size }
 }
 
 // The number of locals. Slot 0 is at the bottom of the stack.
@@ -117,6 +124,8 @@ spec fn only_locals_differ(a: Heap, b: Heap) -> Bool {
 // Makes an object whose fields are all nil, pushes it and returns it. The tag is for the caller,
 // to tell its kinds of object apart.
 pub fn Heap.push_new(edit self, tag: u8, field_count: Size) -> ignorable Value fails OutOfMemory {
+  claim before Objects.full_trace { last Heap.batch_makes_room returned false }
+
   address = @allocate(field_count + 1)
   object = @objects.make_empty(address, tag, field_count)
   @locals.push(object)
@@ -127,6 +136,7 @@ pub fn Heap.push_new(edit self, tag: u8, field_count: Size) -> ignorable Value f
 // which they were pushed, and returns it. If there's no room, they stay on the stack.
 pub fn Heap.pack(edit self, tag: u8, field_count: Size) -> ignorable Value fails OutOfMemory {
   require field_count <= @stack_size()
+  claim before Objects.full_trace { last Heap.batch_makes_room returned false }
 
   address = @allocate(field_count + 1)
   first_slot = @locals.size - field_count
@@ -162,6 +172,7 @@ pub fn Heap.stats(self) -> Stats {
   Stats {
     objects: @objects.made - @freed_by_batches - @freed_by_traces,
     used_words: @objects.space.used,
+    capacity_words: @objects.space.capacity,
     batches: @batches,
     freed_by_batches: @freed_by_batches,
     traces: @traces,
@@ -196,10 +207,51 @@ inline fn Heap.allocate(edit self, size: Int) -> Address fails OutOfMemory {
   @objects.space.allocate(size) else @allocate_when_full(size)
 }
 
+// Tries the cheapest remedy first: a batch, then a full trace, and then a larger heap.
 fn Heap.allocate_when_full(edit self, size: Int) -> Address fails OutOfMemory {
   hint.no_inline()
-  @clear_table()
+  if size > @options.max_words { fail @out_of_memory(size) }
+
+  // Each of these calls scans the stack, so a small heap under a deep stack would be slow.
+  @grow_to(@locals.size)
+
+  if not @batch_makes_room(size) {
+    @collect()
+
+    // Half of the heap has to be free, or the next trace would come too soon to pay for itself.
+    capacity = @objects.space.capacity
+    if not @objects.space.has_room(size, max(size, capacity / 2)) {
+      @grow_to(2 * max(size, capacity))
+    }
+  }
+
   @objects.space.allocate(size) else fail @out_of_memory(size)
+}
+
+// Clears the table, and returns whether that recovered enough to do without a full trace.
+fn Heap.batch_makes_room(edit self, size: Size) -> Bool {
+  claim Heap.clear_table returned _
+
+  @clear_table()
+  edit space = @objects.space
+  wanted = room_wanted(size, space.capacity, @options.max_words)
+  if space.capacity - space.used < wanted { return false }
+  if space.has_room(size, wanted) { return true }
+
+  // There are enough free words, but in pieces that are too small.
+  space.merge()
+  space.has_room(size, wanted)
+}
+
+// How many words a batch has to leave free. A heap that can't grow settles for the one object,
+// since it would otherwise trace over and over for as long as it was mostly live.
+fn room_wanted(size: Size, capacity: Words, max_words: Words) -> Size {
+  if capacity < max_words { max(size, capacity / 4) } else { size }
+}
+
+fn Heap.grow_to(edit self, words: Size) {
+  capacity = min(words, @options.max_words)
+  if capacity > @objects.space.capacity { @objects.space.grow_to(capacity) }
 }
 
 fn Heap.out_of_memory(self, needed_words: Int) -> OutOfMemory {

@@ -15,6 +15,8 @@ const fresh_run_size = 1024
 
 const end_of_list = max_words
 
+pub type BlockSize = Int where it >= 1
+
 pub type Space {
   internal words: List<u64> = [],
 
@@ -42,7 +44,7 @@ pub fn Space.grow_to(edit self, capacity: Address) {
 }
 
 // Finds room for an object. The caller has to write its header and all of its fields.
-pub inline fn Space.allocate(edit self, size: Size) -> Address? {
+pub inline fn Space.allocate(edit self, size: BlockSize) -> Address? {
   if size <= max_small_size and @small_blocks[size] != end_of_list {
     @used += size
     return @pop_small_block(size)
@@ -113,9 +115,12 @@ pub fn Space.sweep(edit self, keep: fn(edit Header) -> Bool) {
   @words.truncate(gap_start)
 }
 
+// Merges neighboring free blocks. It visits every object, but follows no references.
+pub fn Space.merge(edit self) { @sweep((edit _) => true) }
+
 // Replaces the run with one of at least `size` words, and returns false if there's none. Splitting
 // a small block comes last, since it leaves scraps that few objects fit.
-fn Space.start_run(edit self, size: Size) -> Bool {
+fn Space.start_run(edit self, size: BlockSize) -> Bool {
   hint.no_inline()
   @end_run()
 
@@ -132,7 +137,7 @@ fn Space.start_run(edit self, size: Size) -> Bool {
     return true
   }
 
-  for block_size in size + 1..=max_small_size {
+  for block_size in size..=max_small_size {
     if @small_blocks[block_size] != end_of_list {
       address = @pop_small_block(block_size)
       (@run_start, @run_end) = (address, address + block_size)

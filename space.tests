@@ -5,8 +5,6 @@ fn Space.place(edit self, size: Size, tag: u8 = 0) -> Address? {
   address
 }
 
-fn Space.merge(edit self) { @sweep((edit _) => true) }
-
 test "a freed block goes to the next object of its size" {
   var space = Space.new(1000)
   expect space.place(3) == 0 and space.place(4) == 3
@@ -42,8 +40,8 @@ test "a sweep frees what isn't kept, and merges it with its neighbors" {
   expect space.used == 4 and space.place(8) == 0
 }
 
-type BlockSize = Int where 1 <= it <= 70
-type Step = allocate(BlockSize) | free(u8) | merge
+type StepSize = Int where 1 <= it <= 70
+type Step = allocate(StepSize) | free(u8) | merge
 
 // The lengths of the stretches of free words.
 fn gaps(is_taken: [Bool]) -> List<Int> { is_taken.split_where(taken => taken).map(gap => gap.size) }
