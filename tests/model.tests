@@ -1,0 +1,232 @@
+// Compares the heap with a plain version of the spec, which has no table, no marks and no free
+// lists. The plain version is told when a batch or a trace ran, and works out for itself what
+// should go.
+
+import random
+import ../deferred { Heap, Options, Value }
+
+type ModelObject { tag: u8, fields: List<Value>, is_stuck: Bool = false }
+
+// The heap's references serve as the objects' names.
+type Model { locals: List<Value> = [], objects: Map<Value, ModelObject> = Map() }
+
+fn Model.fields_pointing_at(self, target: Value) -> Int {
+  var total = 0
+  for _, object in @objects { total += object.fields.count(field => field == target) }
+  total
+}
+
+fn Model.stick_if_full(edit self, value: Value) {
+  if @fields_pointing_at(value) >= 7 and edit @objects.get(value) is some(object) {
+    object.is_stuck = true
+  }
+}
+
+fn Model.count(self, name: Value) -> Int? {
+  if @objects[name].is_stuck { none } else { @fields_pointing_at(name) }
+}
+
+fn Model.reachable(self) -> List<Value> {
+  var found = List<Value>(), pending = @locals
+  while pending.pop() is some(value) {
+    if value.is_object() and not found.has(value) {
+      found.push(value)
+      pending.extend(@objects[value].fields)
+    }
+  }
+
+  found
+}
+
+fn Model.batch(edit self) {
+  loop {
+    dead = @objects.keys().filter(name => @count(name) == 0 and not @locals.has(name))
+    if dead.is_empty() { return }
+    @objects.retain((name, _) => not dead.has(name))
+  }
+}
+
+fn Model.full_trace(edit self) {
+  live = @reachable()
+  @objects.retain((name, _) => live.has(name))
+  for name in live { @objects[name].is_stuck = @fields_pointing_at(name) >= 7 }
+}
+
+// The free words that are in stretches of at least `size`. Objects mustn't overlap or stick out.
+fn Model.room_for(self, size: Int, capacity: Int) -> Int {
+  var gaps = List<Int>(), end = 0
+  for name in @objects.keys().sorted_by(name => name.address()) {
+    gaps.push(name.address() - end)
+    end = name.address() + 1 + @objects[name].fields.size
+  }
+
+  gaps.push(capacity - end)
+  expect gaps.all(gap => gap >= 0)
+  gaps.filter(gap => gap >= size).sum()
+}
+
+// A step's numbers choose among the slots, the fields or the values that exist at that point.
+type Step =
+  | push(u8)
+  | pop
+  | pop_to(u8)
+  | set_local(u8, u8)
+  | push_new(u8)
+  | pack(u8)
+  | set_field(u8, u8, u8)
+  | share(u8)
+  | clear_table
+  | collect
+
+type Run { options: Options, heap: Heap, model: Model = Model {} }
+
+fn Run.new(options: Options) -> Run { Run { options, heap: Heap.new(options) } }
+
+// A program may still use an object that it has just dropped, so this chooses among all that
+// haven't been freed.
+fn Run.value(self, pick: u8) -> Value {
+  choices = @model.objects.keys() + [Value.nil(), Value.of_int(Int(pick) - 99)]
+  choices[Int(pick) % choices.size]
+}
+
+fn Run.push(edit self, value: Value) {
+  @heap.push(value)
+  @model.locals.push(value)
+}
+
+fn Run.make(edit self, tag: u8, field_count: Int, is_packed: Bool) {
+  before = @heap.stats()
+  made: Value? = {
+    if is_packed { @heap.pack(tag, field_count) } else { @heap.push_new(tag, field_count) }
+  } catch _ {
+    none
+  }
+
+  size = field_count + 1
+  if @heap.stats().batches > before.batches { @model.batch() }
+  if @heap.stats().traces > before.traces {
+    // A trace comes only after a batch that recovered too little.
+    capacity = max(before.capacity_words, min(@model.locals.size, @options.max_words))
+    room = @model.room_for(size, capacity)
+    expect @heap.stats().batches > before.batches
+    expect room == 0 or (room < capacity / 4 and capacity < @options.max_words)
+    @model.full_trace()
+  }
+
+  name = made else {
+    // An object is refused only if it wouldn't fit between the reachable ones.
+    var traced = copy @model
+    traced.full_trace()
+    expect traced.room_for(size, @options.max_words) == 0
+    return
+  }
+
+  fields = if is_packed {
+    @model.locals.split_off(@model.locals.size - field_count)
+  } else {
+    List.filled(field_count, Value.nil())
+  }
+
+  expect not @model.objects.has(name)
+  @model.objects[name] = ModelObject { tag, fields }
+  @model.locals.push(name)
+  for field in fields { @model.stick_if_full(field) }
+}
+
+fn Run.step(edit self, step: Step) {
+  depth = @model.locals.size
+  match step {
+    :push(pick) => @push(@value(pick))
+    :pop => if @model.locals.pop() is some(value) { expect @heap.pop() == value }
+    :pop_to(pick) => {
+      @heap.pop_to(Int(pick) % (depth + 1))
+      @model.locals.truncate(Int(pick) % (depth + 1))
+    }
+    :set_local(slot, pick) => if depth > 0 {
+      value = @value(pick)
+      @heap.set_local(Int(slot) % depth, value)
+      @model.locals[Int(slot) % depth] = value
+    }
+    :push_new(pick) => @make(pick, if pick < 240 { pick % 4 } else { pick - 212 }, false)
+    :pack(pick) => @make(pick, min(Int(pick) % 4, depth), true)
+    :set_field(object, index, pick) => @set_field(@value(object), index, @value(pick))
+    // This gives one object several references at once, so that counts often stick.
+    :share(pick) => {
+      for _ in 0..4 { @push(@value(pick)) }
+      @make(pick, 4, true)
+    }
+    :clear_table => {
+      @heap.clear_table()
+      @model.batch()
+    }
+    :collect => {
+      @heap.collect()
+      @model.full_trace()
+    }
+  }
+}
+
+fn Run.set_field(edit self, name: Value, pick: u8, value: Value) {
+  edit object = @model.objects.get(name) else return
+  if object.fields.is_empty() { return }
+  index = Int(pick) % object.fields.size
+  object.fields[index] = value
+  @model.stick_if_full(value)
+  @heap.set_field(name, index, value)
+}
+
+fn Run.step_and_compare(edit self, step: Step) {
+  names_before = @model.objects.keys()
+  @step(step)
+
+  // This doesn't depend on the model's idea of what a batch or a trace should free.
+  expect @model.reachable().all(name => @heap.has(name))
+
+  expect List.filled_by(@heap.stack_size(), slot => @heap.local(slot)) == @model.locals
+  expect names_before.all(name => @heap.has(name) == @model.objects.has(name))
+  for name, object in @model.objects {
+    expect name.tag() == object.tag and @heap.count(name) == @model.count(name)
+    expect List.filled_by(@heap.field_count(name), i => @heap.field(name, i)) == object.fields
+  }
+
+  stats = @heap.stats()
+  expect stats.objects == @model.objects.size and stats.capacity_words <= @options.max_words
+  expect stats.used_words == stats.capacity_words - @model.room_for(1, stats.capacity_words)
+}
+
+type SmallBatch = Int where 1 <= it <= 12
+
+test "any steps give what the plain version does" (
+  initial_words: u8,
+  max_words: u8,
+  batch_size: SmallBatch,
+  steps: List<Step>,
+) {
+  var run = Run.new(Options { initial_words, max_words, batch_size })
+  for step in steps { run.step_and_compare(step) }
+}
+
+// Explicit batches and traces are rare here, so that the heap fills up and has to decide for
+// itself.
+fn random_step(edit rng: random.Rng) -> Step {
+  [a, b, c] = rng.bytes(3) else panic("three bytes were asked for")
+  match rng.below(100) {
+    0..=7 => :push(a)
+    8..=24 => :pop
+    25..=28 => :pop_to(a)
+    29..=32 => :set_local(a, b)
+    33..=49 => :push_new(a)
+    50..=64 => :pack(a)
+    65..=91 => :set_field(a, b, c)
+    92..=97 => :share(a)
+    98 => :clear_table
+    else => :collect
+  }
+}
+
+test "a long run in a tight heap gives what the plain version does" (seed: u64) {
+  var rng = random.new(seed)
+  max_words = rng.between(20, 160)
+  var run = Run.new(Options { initial_words: 16, max_words, batch_size: rng.between(1, 30) })
+  for _ in 0..400 { run.step_and_compare(random_step(edit rng)) }
+}
