@@ -1,0 +1,151 @@
+// Runs large workloads through the built package, checks what each leaves behind, and times them.
+
+import deferred { Heap, Options, Value }
+import random
+
+fn check(holds: Bool, what: Str) {
+  if not holds { panic("expected {what}") }
+}
+
+// Each workload returns how many of its operations it did.
+fn move_locals(edit heap: Heap) -> Int {
+  for _ in 0..8 { heap.push_new(0, 2) }
+  rounds = 50_000_000
+  for n in 0..rounds {
+    heap.push(heap.local(n & 7))
+    heap.set_local((n + 3) & 7, heap.pop())
+  }
+
+  check(heap.count(heap.peek()) == 0 and heap.stats().batches == 0, "no counting")
+  rounds
+}
+
+fn make_temporaries(edit heap: Heap) -> Int {
+  pairs = 50_000_000
+  for n in 0..pairs {
+    heap.push(Value.of_int(n))
+    heap.push(Value.nil())
+    heap.pack(0, 2)
+    heap.pop()
+  }
+
+  check(heap.stats().traces == 0, "no trace")
+  pairs
+}
+
+fn push_tree(edit heap: Heap, depth: Size) {
+  claim terminates
+
+  if depth == 0 {
+    heap.push_new(0, 2)
+    return
+  }
+
+  push_tree(edit heap, depth - 1)
+  push_tree(edit heap, depth - 1)
+  heap.pack(0, 2)
+}
+
+fn count_nodes(heap: Heap, tree: Value) -> Int {
+  if tree.is_nil() { return 0 }
+
+  // allow(may-not-terminate): these trees have no cycles, and are at most 20 deep.
+  1 + count_nodes(heap, heap.field(tree, 0)) + count_nodes(heap, heap.field(tree, 1))
+}
+
+// Builds, walks and drops many trees beside one that stays.
+fn grow_trees(edit heap: Heap) -> Int {
+  push_tree(edit heap, 20)
+  var nodes = 0
+  for _ in 0..200 {
+    push_tree(edit heap, 16)
+    tree = heap.pop()
+    nodes += count_nodes(heap, tree)
+  }
+
+  check(nodes == 200 * ((1 << 17) - 1), "whole trees")
+  check(count_nodes(heap, heap.peek()) == (1 << 21) - 1, "the first tree to be whole")
+  nodes + (1 << 21) - 1
+}
+
+// Neither a trace nor a batch may recurse along this.
+fn drop_long_list(edit heap: Heap) -> Int {
+  links = 10_000_000
+  heap.push(Value.nil())
+  for n in 0..links {
+    heap.push(Value.of_int(n))
+    heap.pack(0, 2)
+  }
+
+  heap.collect()
+  check(heap.stats().objects == links, "every link to be kept")
+  heap.pop()
+  heap.clear_table()
+  check(heap.stats().freed_by_batches == links, "every link to be freed")
+  links
+}
+
+fn drop_cycles(edit heap: Heap) -> Int {
+  cycles = 10_000_000
+  for _ in 0..cycles {
+    first = heap.push_new(0, 1)
+    heap.set_field(first, 0, heap.pack(0, 1))
+    heap.pop()
+  }
+
+  check(heap.stats().capacity_words == Options {}.initial_words, "no growth")
+  2 * cycles
+}
+
+fn fill_deep_stack(edit heap: Heap) -> Int {
+  depth = 2_000_000
+  for _ in 0..depth { heap.push_new(0, 1) }
+  for _ in 0..5 * depth {
+    heap.push_new(0, 1)
+    heap.pop()
+  }
+
+  check(heap.stats().batches < 50 and heap.has(heap.local(0)), "few scans of the stack")
+  6 * depth
+}
+
+// Keeps replacing objects of many sizes in random order, which is what breaks up free space.
+fn replace_at_random(edit heap: Heap) -> Int {
+  var rng = random.new(1)
+  slots = 100_000
+  replacements = 5_000_000
+  array = heap.push_new(0, slots)
+  for _ in 0..replacements {
+    object = heap.push_new(0, rng.below(if rng.below(20) == 0 { 500 } else { 16 }))
+    heap.set_field(array, rng.below(slots), object)
+    heap.pop()
+  }
+
+  heap.clear_table()
+  stats = heap.stats()
+  check(stats.objects == slots + 1, "one object for each slot")
+  check(stats.capacity_words <= 4 * stats.used_words, "a heap in proportion to what's live")
+  replacements
+}
+
+fn measure(name: Str, workload: fn(edit Heap) -> Int fails deferred.OutOfMemory) {
+  var heap = Heap.new()
+  start = Clock.monotonic()
+  operations = workload(edit heap)
+  each_ns = (Clock.monotonic() - start).float_seconds() * 1e9 / F64(operations)
+  stats = heap.stats()
+  Console.print(
+    "{name.pad_end(14)}{each_ns.to_fixed(1).pad_start(6)} ns each, {stats.batches} batches, "
+      + "{stats.traces} traces, {stats.capacity_words} words"
+  )
+}
+
+fn main() {
+  measure("locals", move_locals)
+  measure("temporaries", make_temporaries)
+  measure("trees", grow_trees)
+  measure("long list", drop_long_list)
+  measure("cycles", drop_cycles)
+  measure("deep stack", fill_deep_stack)
+  measure("mixed sizes", replace_at_random)
+}
