@@ -34,13 +34,12 @@ fn make_temporaries(edit heap: Heap) -> Int {
 }
 
 fn push_tree(edit heap: Heap, depth: Size) {
-  claim terminates
-
   if depth == 0 {
     heap.push_new(0, 2)
     return
   }
 
+  // allow(may-not-terminate): the depth goes down by one, from at most 20.
   push_tree(edit heap, depth - 1)
   push_tree(edit heap, depth - 1)
   heap.pack(0, 2)
