@@ -123,7 +123,8 @@ spec fn only_locals_differ(a: Heap, b: Heap) -> Bool {
 
 // Makes an object whose fields are all nil, pushes it and returns it. The tag is for the caller,
 // to tell its kinds of object apart.
-pub fn Heap.push_new(edit self, tag: u8, field_count: Size) -> ignorable Value fails OutOfMemory {
+pub inline fn Heap.push_new(edit self, tag: u8, field_count: Size) -> ignorable Value
+    fails OutOfMemory {
   claim before Objects.full_trace { last Heap.batch_makes_room returned false }
 
   address = @allocate(field_count + 1)
@@ -134,7 +135,8 @@ pub fn Heap.push_new(edit self, tag: u8, field_count: Size) -> ignorable Value f
 
 // Replaces the top `field_count` locals with an object that has them as its fields, in the order in
 // which they were pushed, and returns it. If there's no room, they stay on the stack.
-pub fn Heap.pack(edit self, tag: u8, field_count: Size) -> ignorable Value fails OutOfMemory {
+pub inline fn Heap.pack(edit self, tag: u8, field_count: Size) -> ignorable Value
+    fails OutOfMemory {
   require field_count <= @stack_size()
   claim before Objects.full_trace { last Heap.batch_makes_room returned false }
 
