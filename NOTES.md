@@ -12,3 +12,14 @@
 5. Clearing the table frees every object that no local holds and whose count is zero, and whatever that brings to zero.
 6. After a full trace, only reachable objects are left, and a count is stuck only if that many fields really point at its object.
 7. The heap's objects never take more room than I allowed, and running out of it loses nothing.
+
+## Other rules
+- The seventh field that points at an object makes its count stick, so a count that can be read is from 0 to 6.
+- Storing in a field what's already there never makes a count stick.
+- A batch runs by itself only as an object is made: once `batch_size` more objects are parked (1,024 by default), or as many as there were locals at the last batch or trace, if that's more.
+- A batch that runs for that reason never leads to a full trace, however little it frees. So dead cycles stay until the heap fills up.
+- A full heap grows to at least one word for each local, even if a batch would have made room.
+- The heap's capacity never shrinks.
+- An object that's larger than `max_words` is refused without a full trace.
+- A `pack` that's refused leaves its locals on the stack.
+- Pushing a freed object isn't checked, since that would read the heap. The next batch or trace panics if it's still there.
