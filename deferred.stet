@@ -7,7 +7,6 @@
 
 pub module
 
-import hint
 import ./layout { Address }
 import ./objects { Objects }
 
@@ -185,7 +184,6 @@ pub fn Heap.stats(self) -> Stats {
 // Runs a batch now. It frees every object that no local holds and whose count is zero, and then
 // those that only they pointed at. Dead cycles and objects with stuck counts are left.
 pub fn Heap.clear_table(edit self) {
-  hint.no_inline()
   @freed_by_batches += @objects.clear_table(@locals)
   @batches += 1
   @schedule_batch()
@@ -211,7 +209,6 @@ inline fn Heap.allocate(edit self, size: Int) -> Address fails OutOfMemory {
 
 // Tries the cheapest remedy first: a batch, then a full trace, and then a larger heap.
 fn Heap.allocate_when_full(edit self, size: Int) -> Address fails OutOfMemory {
-  hint.no_inline()
   if size > @options.max_words { fail @out_of_memory(size) }
 
   // Each of these calls scans the stack, so a small heap under a deep stack would be slow.

@@ -3,7 +3,6 @@
 // Freeing a block only puts it on a list, since a program that frees an object will usually soon
 // want another of that size. Neighbors are merged by a sweep.
 
-import hint
 import sorted { SortedSet }
 import ./layout { Address, Header, max_words }
 
@@ -121,7 +120,6 @@ pub fn Space.merge(edit self) { @sweep((edit _) => true) }
 // Replaces the run with one of at least `size` words, and returns false if there's none. Splitting
 // a small block comes last, since it leaves scraps that few objects fit.
 fn Space.start_run(edit self, size: BlockSize) -> Bool {
-  hint.no_inline()
   @end_run()
 
   if @large_blocks.iter().at_least((size, 0)).first() is some((block_size, address)) {
@@ -170,7 +168,6 @@ inline fn Space.add_block(edit self, address: Address, size: Size) {
 }
 
 fn Space.add_large_block(edit self, address: Address, size: Size) {
-  hint.no_inline()
   @words[address] = 0
   _ = @large_blocks.add((size, address))
 }
