@@ -49,7 +49,7 @@ A `Value` is nil, a 63-bit integer or a reference. Make one with `Value.nil()` o
 When a new object finds no room, the heap runs a batch. If that leaves less than a quarter of the heap usable it runs a full trace, and if that leaves less than half it doubles. At `max_words` it only traces when the object doesn't fit, and then `push_new` and `pack` may fail with `OutOfMemory`. Objects never move, so with mixed sizes that can happen before every word is used: about 86% were, in a trial with objects of 1 to 500 words.
 
 ## Speed
-These are from test/load.stet, on one core of a small virtual machine. Each includes the time in batches and traces.
+The times are from test/load.stet, on one core of a small virtual machine, whose timings vary by up to a factor of two. These are its slower runs. Each includes the time in batches and traces.
 
 | Work | Time |
 |-|-|

@@ -166,3 +166,13 @@ pub fn Header.reached(self) -> Header {
 spec fn differ_only_in(mask: u64, a: Header, b: Header) -> Bool {
   (a.bits & ~mask) == (b.bits & ~mask)
 }
+
+// The claims above say which bits are left alone. This says that those bits hold everything else,
+// so that a wrong mask can't satisfy them.
+pub proof fn count_bits_hold_only_the_count(a: Header, b: Header, address: Address) {
+  require differ_only_in(count_bits, a, b)
+
+  claim a.is_valid() == b.is_valid() and a.field_count() == b.field_count()
+  claim a.is_parked() == b.is_parked() and a.is_marked() == b.is_marked()
+  claim a.reference(address) == b.reference(address)
+}
