@@ -72,15 +72,15 @@ pub fn Heap.new(options: Options = Options {}) -> Heap {
 }
 
 // The number of locals. Slot 0 is at the bottom of the stack.
-pub fn Heap.stack_size(self) -> Size { @locals.size }
+pub inline fn Heap.stack_size(self) -> Size { @locals.size }
 
-pub fn Heap.push(edit self, value: Value) {
+pub inline fn Heap.push(edit self, value: Value) {
   claim @locals == old @locals + [value] and only_locals_differ(self, old self)
 
   @locals.push(value)
 }
 
-pub fn Heap.pop(edit self) -> ignorable Value {
+pub inline fn Heap.pop(edit self) -> ignorable Value {
   require @stack_size() > 0
   claim old @locals == @locals + [result] and only_locals_differ(self, old self)
 
@@ -88,7 +88,7 @@ pub fn Heap.pop(edit self) -> ignorable Value {
 }
 
 // Drops every local from slot `size` up, as when a function returns.
-pub fn Heap.pop_to(edit self, size: Size) {
+pub inline fn Heap.pop_to(edit self, size: Size) {
   require size <= @stack_size()
   claim @locals == (old @locals)[..size] and only_locals_differ(self, old self)
 
@@ -96,19 +96,19 @@ pub fn Heap.pop_to(edit self, size: Size) {
 }
 
 // The local that's `depth` slots below the top one.
-pub fn Heap.peek(self, depth: Size = 0) -> Value {
+pub inline fn Heap.peek(self, depth: Size = 0) -> Value {
   require depth < @stack_size()
 
   @locals[@locals.size - 1 - depth]
 }
 
-pub fn Heap.local(self, slot: Size) -> Value {
+pub inline fn Heap.local(self, slot: Size) -> Value {
   require slot < @stack_size()
 
   @locals[slot]
 }
 
-pub fn Heap.set_local(edit self, slot: Size, value: Value) {
+pub inline fn Heap.set_local(edit self, slot: Size, value: Value) {
   require slot < @stack_size()
   claim @locals == (old @locals)[..slot] + [value] + (old @locals)[slot + 1..]
   claim only_locals_differ(self, old self)
@@ -153,13 +153,13 @@ pub fn Heap.has(self, value: Value) -> Bool { @objects.has(value) }
 
 // This and the next three panic if they're given anything but a live object as `object`, a freed
 // one as `value`, or an index that the object doesn't have.
-pub fn Heap.field_count(self, object: Value) -> Size {
+pub inline fn Heap.field_count(self, object: Value) -> Size {
   @objects.checked_header(object).field_count()
 }
 
-pub fn Heap.field(self, object: Value, index: Size) -> Value { @objects.field(object, index) }
+pub inline fn Heap.field(self, object: Value, index: Size) -> Value { @objects.field(object, index) }
 
-pub fn Heap.set_field(edit self, object: Value, index: Size, value: Value) {
+pub inline fn Heap.set_field(edit self, object: Value, index: Size, value: Value) {
   @objects.set_field(object, index, value)
 }
 
