@@ -75,14 +75,14 @@ pub fn Heap.new(options: Options = Options {}) -> Heap {
 pub inline fn Heap.stack_size(self) -> Size { @locals.size }
 
 pub inline fn Heap.push(edit self, value: Value) {
-  claim @locals == old @locals + [value] and only_locals_differ(self, old self)
+  tested claim @locals == old @locals + [value] and only_locals_differ(self, old self)
 
   @locals.push(value)
 }
 
 pub inline fn Heap.pop(edit self) -> ignorable Value {
   require @stack_size() > 0
-  claim old @locals == @locals + [result] and only_locals_differ(self, old self)
+  tested claim old @locals == @locals + [result] and only_locals_differ(self, old self)
 
   @locals.pop() else panic("the stack isn't empty")
 }
@@ -90,7 +90,7 @@ pub inline fn Heap.pop(edit self) -> ignorable Value {
 // Drops every local from slot `size` up, as when a function returns.
 pub inline fn Heap.pop_to(edit self, size: Size) {
   require size <= @stack_size()
-  claim @locals == (old @locals)[..size] and only_locals_differ(self, old self)
+  tested claim @locals == (old @locals)[..size] and only_locals_differ(self, old self)
 
   @locals.truncate(size)
 }
@@ -110,8 +110,8 @@ pub inline fn Heap.local(self, slot: Size) -> Value {
 
 pub inline fn Heap.set_local(edit self, slot: Size, value: Value) {
   require slot < @stack_size()
-  claim @locals == (old @locals)[..slot] + [value] + (old @locals)[slot + 1..]
-  claim only_locals_differ(self, old self)
+  tested claim @locals == (old @locals)[..slot] + [value] + (old @locals)[slot + 1..]
+  tested claim only_locals_differ(self, old self)
 
   @locals[slot] = value
 }
@@ -124,7 +124,7 @@ spec fn only_locals_differ(a: Heap, b: Heap) -> Bool {
 // to tell its kinds of object apart.
 pub inline fn Heap.push_new(edit self, tag: u8, field_count: Size) -> ignorable Value
     fails OutOfMemory {
-  claim before Objects.full_trace { last Heap.batch_makes_room returned false }
+  tested claim before Objects.full_trace { last Heap.batch_makes_room returned false }
 
   address = @allocate(field_count + 1)
   object = @objects.make_empty(address, tag, field_count)
@@ -137,7 +137,7 @@ pub inline fn Heap.push_new(edit self, tag: u8, field_count: Size) -> ignorable 
 pub inline fn Heap.pack(edit self, tag: u8, field_count: Size) -> ignorable Value
     fails OutOfMemory {
   require field_count <= @stack_size()
-  claim before Objects.full_trace { last Heap.batch_makes_room returned false }
+  tested claim before Objects.full_trace { last Heap.batch_makes_room returned false }
 
   address = @allocate(field_count + 1)
   first_slot = @locals.size - field_count
@@ -157,7 +157,9 @@ pub inline fn Heap.field_count(self, object: Value) -> Size {
   @objects.checked_header(object).field_count()
 }
 
-pub inline fn Heap.field(self, object: Value, index: Size) -> Value { @objects.field(object, index) }
+pub inline fn Heap.field(self, object: Value, index: Size) -> Value {
+  @objects.field(object, index)
+}
 
 pub inline fn Heap.set_field(edit self, object: Value, index: Size, value: Value) {
   @objects.set_field(object, index, value)
@@ -229,7 +231,7 @@ fn Heap.allocate_when_full(edit self, size: Int) -> Address fails OutOfMemory {
 
 // Clears the table, and returns whether that recovered enough to do without a full trace.
 fn Heap.batch_makes_room(edit self, size: Size) -> Bool {
-  claim Heap.clear_table returned _
+  tested claim Heap.clear_table returned _
 
   @clear_table()
   edit space = @objects.space

@@ -5,12 +5,15 @@
 //   nil        0                                                    0 0 0
 //   integer    the number, in 63 bits                                   1
 //   reference  address    stamp     tag     0        0       0      0 1 0
-//   header     fields     stamp     tag     marked   parked  count  1 0 0
+//   header     fields     stamp     tag     marked   parked  room   1 0 0
 //   free link  address    0         0       0        0       0      0 0 0
 //
 // Only a header ends in 100, and freeing an object overwrites its header. So any word can be asked
 // whether an object starts there, which is how a sweep finds objects and a stale reference is
 // caught.
+//
+// A count is stored as the room that's left below seven, so that testing for zero tells if it's
+// stuck.
 
 // An address has 32 bits, and the last one is kept to mean "no address".
 pub const max_words = 0xffff_ffff
@@ -46,21 +49,24 @@ Value is Shown {
 }
 
 pub fn Value.nil() -> Value {
-  claim result.is_nil() and result.int() is none and not result.is_object()
+  tested claim result.is_nil() and result.int() is none and not result.is_object()
 
   Value { bits: 0 }
 }
 
 pub fn Value.of_int(number: Int63) -> Value {
-  claim result.int() == number and not result.is_nil() and not result.is_object()
-  claim not Header { bits: result.bits }.is_valid()
+  tested claim result.int() == number and not result.is_nil() and not result.is_object()
+  tested claim not Header { bits: result.bits }.is_valid()
 
   Value { bits: (u64.wrap(number) <<% 1) | 1 }
 }
 
 pub fn Value.is_nil(self) -> Bool { @bits == 0 }
 
-pub fn Value.is_object(self) -> Bool { (@bits & kind_bits) == reference_kind }
+pub fn Value.is_object(self) -> Bool { (@header_bits() & 0b11) == 0 }
+
+// Turns a reference's kind into a header's, so that the two can be compared in one step.
+fn Value.header_bits(self) -> u64 { @bits +% (header_kind - reference_kind) }
 
 // The integer that this value holds, if it's one.
 pub fn Value.int(self) -> Int63? {
@@ -79,11 +85,11 @@ pub data Header { bits: u64 }
 // Nothing points at a new object, so it starts out parked. The stamp tells it from the objects that
 // had its address before.
 pub fn Header.new(tag: u8, field_count: FieldCount, stamp: u16) -> Header {
-  claim result.is_valid() and result.field_count() == field_count
-  claim result.count() == 0 and result.is_parked() and not result.is_marked()
+  tested claim result.is_valid() and result.field_count() == field_count
+  tested claim result.count() == 0 and result.is_parked() and not result.is_marked()
 
-  fields = u64(field_count) << 32
-  Header { bits: fields | (u64(stamp) << 16) | (u64(tag) << 8) | parked_bit | header_kind }
+  fixed = (u64(field_count) << 32) | (u64(tag) << 8) | parked_bit | count_bits | header_kind
+  Header { bits: fixed | (u64(stamp) << 16) }
 }
 
 // Whether this word really is a header, and not a field or free space.
@@ -94,7 +100,27 @@ pub fn Header.field_count(self) -> FieldCount { Int(@bits >> 32) }
 // The words that the object takes, including this one.
 pub fn Header.size(self) -> Size { @field_count() + 1 }
 
-pub fn Header.count(self) -> Count { Int((@bits & count_bits) >> 3) }
+pub fn Header.count(self) -> Count { stuck_count - Int((@bits & count_bits) >> 3) }
+
+pub fn Header.is_stuck(self) -> Bool {
+  tested claim result == (@count() == stuck_count)
+
+  (@bits & count_bits) == 0
+}
+
+// Whether the object belongs in the table, and isn't there.
+pub fn Header.needs_parking(self) -> Bool {
+  tested claim result == (@count() == 0 and not @is_parked())
+
+  (@bits & (count_bits | parked_bit)) == count_bits
+}
+
+// Whether no field holds the object, and no local that the batch has seen.
+pub fn Header.is_dead(self) -> Bool {
+  tested claim result == (@count() == 0 and not @is_marked())
+
+  (@bits & (count_bits | marked_bit)) == count_bits
+}
 
 // Whether the object is in the table, which keeps it from being added twice.
 pub fn Header.is_parked(self) -> Bool { (@bits & parked_bit) != 0 }
@@ -103,64 +129,63 @@ pub fn Header.is_parked(self) -> Bool { (@bits & parked_bit) != 0 }
 pub fn Header.is_marked(self) -> Bool { (@bits & marked_bit) != 0 }
 
 pub fn Header.reference(self, address: Address) -> Value {
-  claim result.is_object() and result.address() == address and result.int() is none
-  claim if @is_valid() { @matches(result) }
-  claim not Header { bits: result.bits }.is_valid()
+  tested claim result.is_object() and result.address() == address and result.int() is none
+  tested claim if @is_valid() { @matches(result) }
+  tested claim not Header { bits: result.bits }.is_valid()
 
   Value { bits: (u64(address) << 32) | (@bits & stamp_and_tag_bits) | reference_kind }
 }
 
 // Whether this word is a header with the reference's stamp and tag.
 pub fn Header.matches(self, reference: Value) -> Bool {
-  (@bits & (stamp_and_tag_bits | kind_bits))
-    == ((reference.bits & stamp_and_tag_bits) | header_kind)
+  (u32.wrap(@bits ^ reference.header_bits()) & u32(stamp_and_tag_bits | kind_bits)) == 0
 }
 
 pub fn Header.incremented(self) -> Header {
-  claim result.count() == min(@count() + 1, stuck_count)
-  claim differ_only_in(count_bits, self, result)
+  tested claim result.count() == min(@count() + 1, stuck_count)
+  tested claim differ_only_in(count_bits, self, result)
 
-  if @count() == stuck_count { self } else { Header { bits: @bits + count_unit } }
+  if @is_stuck() { self } else { Header { bits: @bits - count_unit } }
 }
 
 pub fn Header.decremented(self) -> Header {
   require @count() > 0
-  claim result.count() == if @count() == stuck_count { stuck_count } else { @count() - 1 }
-  claim differ_only_in(count_bits, self, result)
+  tested claim result.count() == if @count() == stuck_count { stuck_count } else { @count() - 1 }
+  tested claim differ_only_in(count_bits, self, result)
 
-  if @count() == stuck_count { self } else { Header { bits: @bits - count_unit } }
+  if @is_stuck() { self } else { Header { bits: @bits + count_unit } }
 }
 
 pub fn Header.parked(self) -> Header {
-  claim result.is_parked() and differ_only_in(parked_bit, self, result)
+  tested claim result.is_parked() and differ_only_in(parked_bit, self, result)
 
   Header { bits: @bits | parked_bit }
 }
 
 pub fn Header.unparked(self) -> Header {
-  claim not result.is_parked() and differ_only_in(parked_bit, self, result)
+  tested claim not result.is_parked() and differ_only_in(parked_bit, self, result)
 
   Header { bits: @bits & ~parked_bit }
 }
 
 pub fn Header.marked(self) -> Header {
-  claim result.is_marked() and differ_only_in(marked_bit, self, result)
+  tested claim result.is_marked() and differ_only_in(marked_bit, self, result)
 
   Header { bits: @bits | marked_bit }
 }
 
 pub fn Header.unmarked(self) -> Header {
-  claim not result.is_marked() and differ_only_in(marked_bit, self, result)
+  tested claim not result.is_marked() and differ_only_in(marked_bit, self, result)
 
   Header { bits: @bits & ~marked_bit }
 }
 
 // For an object that a trace has just reached, and whose references it will count afresh.
 pub fn Header.reached(self) -> Header {
-  claim result.count() == 0 and result.is_marked() and not result.is_parked()
-  claim differ_only_in(count_bits | marked_bit | parked_bit, self, result)
+  tested claim result.count() == 0 and result.is_marked() and not result.is_parked()
+  tested claim differ_only_in(count_bits | marked_bit | parked_bit, self, result)
 
-  Header { bits: (@bits & ~(count_bits | parked_bit)) | marked_bit }
+  Header { bits: (@bits & ~parked_bit) | count_bits | marked_bit }
 }
 
 spec fn differ_only_in(mask: u64, a: Header, b: Header) -> Bool {
@@ -172,7 +197,7 @@ spec fn differ_only_in(mask: u64, a: Header, b: Header) -> Bool {
 pub proof fn count_bits_hold_only_the_count(a: Header, b: Header, address: Address) {
   require differ_only_in(count_bits, a, b)
 
-  claim a.is_valid() == b.is_valid() and a.field_count() == b.field_count()
-  claim a.is_parked() == b.is_parked() and a.is_marked() == b.is_marked()
-  claim a.reference(address) == b.reference(address)
+  tested claim a.is_valid() == b.is_valid() and a.field_count() == b.field_count()
+  tested claim a.is_parked() == b.is_parked() and a.is_marked() == b.is_marked()
+  tested claim a.reference(address) == b.reference(address)
 }

@@ -4,6 +4,8 @@
 import ./layout { Address, Header, Value }
 import ./space { Space }
 
+const not_an_object = "not an object, or one that was freed while no local reached it"
+
 pub type Objects {
   pub space: Space,
 
@@ -50,10 +52,7 @@ pub fn Objects.has(self, value: Value) -> Bool {
 // For a reference that comes from the package's user. One that's read from a field was checked when
 // it was stored, and has been counted since.
 pub inline fn Objects.checked_header(self, object: Value) -> Header {
-  if not @has(object) {
-    panic("not an object, or one that was freed while no local reached it")
-  }
-
+  if not @has(object) { panic(not_an_object) }
   @header(object.address())
 }
 
@@ -71,26 +70,33 @@ pub inline fn Objects.set_field(edit self, object: Value, index: Size, value: Va
 }
 
 inline fn Objects.field_address(self, object: Value, index: Size) -> Size {
-  field_count = @checked_header(object).field_count()
-  if index >= field_count { panic("the object has no field with that index") }
-  object.address() + 1 + index
+  // If the field is inside the heap then so is the header, which saves a test.
+  address = object.address() + 1 + index
+  if address < @space.words.size and object.is_object() {
+    header = @header(object.address())
+    if header.matches(object) and index < header.field_count() { return address }
+  }
+
+  panic(if @has(object) { "the object has no field with that index" } else { not_an_object })
 }
 
 // Counts a field that now holds the value.
 inline fn Objects.retain(edit self, value: Value) {
   if not value.is_object() { return }
-  @set_header(value.address(), @checked_header(value).incremented())
+  header = @checked_header(value)
+  if not header.is_stuck() { @set_header(value.address(), header.incremented()) }
 }
 
 // Stops counting a field that held the value.
 inline fn Objects.release(edit self, value: Value) {
   if not value.is_object() { return }
-  @set_header_and_park(value.address(), @header(value.address()).decremented())
+  header = @header(value.address())
+  if not header.is_stuck() { @set_header_and_park(value.address(), header.decremented()) }
 }
 
 // Stores an object's header, and parks the object if its count is zero.
 inline fn Objects.set_header_and_park(edit self, address: Address, header: Header) {
-  if header.count() == 0 and not header.is_parked() {
+  if header.needs_parking() {
     @set_header(address, header.parked())
     @table.push(u32(address))
   } else {
@@ -112,7 +118,7 @@ pub fn Objects.clear_table(edit self, locals: [Value]) -> Int {
   var freed = 0
   while @table.pop() is some(address) {
     header = @header(address)
-    if header.count() > 0 or header.is_marked() {
+    if not header.is_dead() {
       @set_header(address, header.unparked())
     } else {
       for index in 1..header.size() { @release(@value_at(address + index)) }
@@ -173,10 +179,12 @@ fn Objects.refill_table(edit self, locals: [Value]) {
   }
 }
 
-fn Objects.value_at(self, address: Size) -> Value { Value { bits: @space.words[address] } }
+inline fn Objects.value_at(self, address: Size) -> Value { Value { bits: @space.words[address] } }
 
-fn Objects.header(self, address: Address) -> Header { Header { bits: @space.words[address] } }
+inline fn Objects.header(self, address: Address) -> Header {
+  Header { bits: @space.words[address] }
+}
 
-fn Objects.set_header(edit self, address: Address, header: Header) {
+inline fn Objects.set_header(edit self, address: Address, header: Header) {
   @space.words[address] = header.bits
 }
