@@ -160,6 +160,20 @@ test "a trace unsticks a count, unless seven fields still point at the object" {
   expect heap.count(target) == if left < 7 { some(left) } else { none }
 }
 
+test "a field that was stored while a count was stuck is counted once a trace unsticks it" {
+  var heap = Heap.new()
+  target = heap.push_new(0, 0)
+  _ = heap.push_holder(target, 7)
+  heap.pop()
+  _ = heap.push_holder(target, 1)
+  heap.collect()
+  expect heap.count(target) == 1
+
+  heap.pop()
+  heap.clear_table()
+  expect heap.count(target) == 0
+}
+
 test "an object that only a dead cycle pointed at is parked by the trace" {
   var heap = Heap.new()
   target = heap.push_new(0, 0)

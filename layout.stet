@@ -1,14 +1,14 @@
 // The 64-bit words that the heap is made of. An object is a header, and then a value for each
 // field.
 //
-//              63      32 31     16 15   8   7        6      5   3  2   0
-//   nil        0                                                    0 0 0
-//   integer    the number, in 63 bits                                   1
-//   reference  address    stamp     tag     0        0       0      0 1 0
-//   header     fields     stamp     tag     marked   parked  room   1 0 0
-//   free link  address    0         0       0        0       0      0 0 0
+//              63      32 31     16 15   8   7        6      5   3   2    1       0
+//   nil        0                                                     0    0       0
+//   integer    the number, in 63 bits                                             1
+//   reference  address    stamp     tag     0        0       0       0    1       0
+//   header     fields     stamp     tag     marked   parked  room    1    holder  0
+//   free link  address    0         0       0        0       0       0    0       0
 //
-// Only a header ends in 100, and freeing an object overwrites its header. So any word can be asked
+// Only a header ends in 1x0, and freeing an object overwrites its header. So any word can be asked
 // whether an object starts there, which is how a sweep finds objects and a stale reference is
 // caught.
 //
@@ -26,9 +26,10 @@ pub type FieldCount = Int where 0 <= it <= max_words
 pub type Count = Int where 0 <= it <= stuck_count
 pub type Int63 = Int where -(1 << 62) <= it < 1 << 62
 
-const kind_bits: u64 = 0b111
+const header_kind_bits: u64 = 0b101
 const reference_kind: u64 = 0b010
 const header_kind: u64 = 0b100
+const holder_bit: u64 = 1 << 1
 const count_unit: u64 = 1 << 3
 const count_bits: u64 = 0b111 << 3
 const parked_bit: u64 = 1 << 6
@@ -93,7 +94,7 @@ pub fn Header.new(tag: u8, field_count: FieldCount, stamp: u16) -> Header {
 }
 
 // Whether this word really is a header, and not a field or free space.
-pub fn Header.is_valid(self) -> Bool { (@bits & kind_bits) == header_kind }
+pub fn Header.is_valid(self) -> Bool { (@bits & header_kind_bits) == header_kind }
 
 pub fn Header.field_count(self) -> FieldCount { Int(@bits >> 32) }
 
@@ -128,6 +129,10 @@ pub fn Header.is_parked(self) -> Bool { (@bits & parked_bit) != 0 }
 // Whether the batch or the trace that's under way has reached the object.
 pub fn Header.is_marked(self) -> Bool { (@bits & marked_bit) != 0 }
 
+// Whether any field may be part of another object's count. Most objects hold only integers, nils
+// and references to objects whose counts are stuck, and can be freed without reading their fields.
+pub fn Header.is_holder(self) -> Bool { (@bits & holder_bit) != 0 }
+
 pub fn Header.reference(self, address: Address) -> Value {
   tested claim result.is_object() and result.address() == address and result.int() is none
   tested claim if @is_valid() { @matches(result) }
@@ -138,7 +143,7 @@ pub fn Header.reference(self, address: Address) -> Value {
 
 // Whether this word is a header with the reference's stamp and tag.
 pub fn Header.matches(self, reference: Value) -> Bool {
-  (u32.wrap(@bits ^ reference.header_bits()) & u32(stamp_and_tag_bits | kind_bits)) == 0
+  (u32.wrap(@bits ^ reference.header_bits()) & u32(stamp_and_tag_bits | header_kind_bits)) == 0
 }
 
 pub fn Header.incremented(self) -> Header {
@@ -154,6 +159,12 @@ pub fn Header.decremented(self) -> Header {
   tested claim differ_only_in(count_bits, self, result)
 
   if @is_stuck() { self } else { Header { bits: @bits + count_unit } }
+}
+
+pub fn Header.as_holder(self) -> Header {
+  tested claim result.is_holder() and differ_only_in(holder_bit, self, result)
+
+  Header { bits: @bits | holder_bit }
 }
 
 pub fn Header.parked(self) -> Header {
@@ -199,5 +210,5 @@ pub proof fn count_bits_hold_only_the_count(a: Header, b: Header, address: Addre
 
   tested claim a.is_valid() == b.is_valid() and a.field_count() == b.field_count()
   tested claim a.is_parked() == b.is_parked() and a.is_marked() == b.is_marked()
-  tested claim a.reference(address) == b.reference(address)
+  tested claim a.is_holder() == b.is_holder() and a.reference(address) == b.reference(address)
 }

@@ -22,21 +22,21 @@ pub fn Objects.new(capacity: Address) -> Objects { Objects { space: Space.new(ca
 // Makes an object in a block from `space`, with every field nil.
 pub inline fn Objects.make_empty(edit self, address: Address, tag: u8, field_count: Size) -> Value {
   @space.words[address + 1..address + 1 + field_count].fill(Value.nil().bits)
-  @add_header(address, tag, field_count)
+  @add_header(address, Header.new(tag, field_count, u16.wrap(@made)))
 }
 
 // Makes an object in a block from `space`, with these fields.
 pub inline fn Objects.make(edit self, address: Address, tag: u8, fields: [Value]) -> Value {
+  var header = Header.new(tag, fields.size, u16.wrap(@made))
   for index, value in fields {
-    @retain(value)
+    if @retain(value) { header = header.as_holder() }
     @space.words[address + 1 + index] = value.bits
   }
 
-  @add_header(address, tag, fields.size)
+  @add_header(address, header)
 }
 
-inline fn Objects.add_header(edit self, address: Address, tag: u8, field_count: Size) -> Value {
-  header = Header.new(tag, field_count, u16.wrap(@made))
+inline fn Objects.add_header(edit self, address: Address, header: Header) -> Value {
   @set_header(address, header)
   @table.push(u32(address))
   @made += 1
@@ -65,8 +65,12 @@ pub inline fn Objects.set_field(edit self, object: Value, index: Size, value: Va
 
   // The count goes down first, so that storing what's already there can't make it stick.
   @release(@value_at(address))
-  @retain(value)
+  if @retain(value) { @make_holder(object.address()) }
   @space.words[address] = value.bits
+}
+
+inline fn Objects.make_holder(edit self, address: Address) {
+  @set_header(address, @header(address).as_holder())
 }
 
 inline fn Objects.field_address(self, object: Value, index: Size) -> Size {
@@ -80,11 +84,13 @@ inline fn Objects.field_address(self, object: Value, index: Size) -> Size {
   panic(if @has(object) { "the object has no field with that index" } else { not_an_object })
 }
 
-// Counts a field that now holds the value.
-inline fn Objects.retain(edit self, value: Value) {
-  if not value.is_object() { return }
+// Counts a field that now holds the value. Returns false if there's no count to keep.
+inline fn Objects.retain(edit self, value: Value) -> Bool {
+  if not value.is_object() { return false }
   header = @checked_header(value)
-  if not header.is_stuck() { @set_header(value.address(), header.incremented()) }
+  if header.is_stuck() { return false }
+  @set_header(value.address(), header.incremented())
+  true
 }
 
 // Stops counting a field that held the value.
@@ -121,7 +127,10 @@ pub fn Objects.clear_table(edit self, locals: [Value]) -> Int {
     if not header.is_dead() {
       @set_header(address, header.unparked())
     } else {
-      for index in 1..header.size() { @release(@value_at(address + index)) }
+      if header.is_holder() {
+        for index in 1..header.size() { @release(@value_at(address + index)) }
+      }
+
       @space.free(address, header.size())
       freed += 1
     }
@@ -146,6 +155,9 @@ pub fn Objects.full_trace(edit self, locals: [Value]) -> Int {
     for index in 1..@header(address).size() {
       value = @value_at(address + index)
       if not value.is_object() { continue }
+
+      // This field may have been stored while the count was stuck.
+      @make_holder(address)
       @set_header(value.address(), @reach(value.address(), @header(value.address())).incremented())
     }
   }
