@@ -109,6 +109,12 @@ pub fn Header.is_stuck(self) -> Bool {
   (@bits & count_bits) == 0
 }
 
+pub fn Header.is_zero(self) -> Bool {
+  tested claim result == (@count() == 0)
+
+  (@bits & count_bits) == count_bits
+}
+
 // Whether the object belongs in the table, and isn't there.
 pub fn Header.needs_parking(self) -> Bool {
   tested claim result == (@count() == 0 and not @is_parked())
@@ -121,6 +127,19 @@ pub fn Header.is_dead(self) -> Bool {
   tested claim result == (@count() == 0 and not @is_marked())
 
   (@bits & (count_bits | marked_bit)) == count_bits
+}
+
+// Whether it's dead, and isn't in the table, where the batch would come to it.
+pub fn Header.is_orphan(self) -> Bool {
+  tested claim result == (@is_dead() and not @is_parked())
+
+  (@bits & (count_bits | marked_bit | parked_bit)) == count_bits
+}
+
+pub fn Header.is_dead_leaf(self) -> Bool {
+  tested claim result == (@is_dead() and not @is_holder())
+
+  (@bits & (count_bits | marked_bit | holder_bit)) == count_bits
 }
 
 // Whether the object is in the table, which keeps it from being added twice.
@@ -154,7 +173,7 @@ pub fn Header.incremented(self) -> Header {
 }
 
 pub fn Header.decremented(self) -> Header {
-  require @count() > 0
+  require not @is_zero()
   tested claim result.count() == if @count() == stuck_count { stuck_count } else { @count() - 1 }
   tested claim differ_only_in(count_bits, self, result)
 

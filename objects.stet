@@ -1,6 +1,7 @@
 // Objects, their counts and the table of those at zero. The stack is only lent to this module, so
 // nothing here can change a local.
 
+import ./batch
 import ./layout { Address, Header, Value }
 import ./space { Space }
 
@@ -120,22 +121,8 @@ pub fn Objects.clear_table(edit self, locals: [Value]) -> Int {
     }
   }
 
-  // Freeing an object parks those that it brings to zero, so a long chain needs no recursion.
-  var freed = 0
-  while @table.pop() is some(address) {
-    header = @header(address)
-    if not header.is_dead() {
-      @set_header(address, header.unparked())
-    } else {
-      if header.is_holder() {
-        for index in 1..header.size() { @release(@value_at(address + index)) }
-      }
-
-      @space.free(address, header.size())
-      freed += 1
-    }
-  }
-
+  freed = batch.free_dead(edit @space, @table)
+  @table.clear()
   @refill_table(locals)
   freed
 }

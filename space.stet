@@ -21,7 +21,7 @@ pub type Space {
 
   // How long `words` may get, and how many of them are in objects.
   pub readonly capacity: Address,
-  pub readonly used: Size = 0,
+  pub readonly used: Int = 0,
 
   // The free run that blocks are cut from when no small block has the right size.
   run_start: Address = 0,
