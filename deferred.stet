@@ -9,6 +9,7 @@ pub module
 
 import ./layout { Address }
 import ./objects { Objects }
+import ./stack { Stack }
 
 pub type Value = layout.Value
 pub type Int63 = layout.Int63
@@ -53,7 +54,7 @@ OutOfMemory is Shown {
 pub type Heap {
   options: Options,
   objects: Objects,
-  locals: List<Value> = [],
+  locals: Stack = Stack.new(),
 
   // How many objects have to be parked for the next allocation to run a batch.
   table_limit: Int,
@@ -75,22 +76,27 @@ pub fn Heap.new(options: Options = Options {}) -> Heap {
 pub inline fn Heap.stack_size(self) -> Size { @locals.size }
 
 pub inline fn Heap.push(edit self, value: Value) {
-  tested claim @locals == old @locals + [value] and only_locals_differ(self, old self)
+  tested claim @locals.values() == (old @locals).values() + [value]
+    and only_locals_differ(self, old self)
 
   @locals.push(value)
 }
 
 pub inline fn Heap.pop(edit self) -> ignorable Value {
   require @stack_size() > 0
-  tested claim old @locals == @locals + [result] and only_locals_differ(self, old self)
+  tested claim (old @locals).values() == @locals.values() + [result]
+    and only_locals_differ(self, old self)
 
-  @locals.pop() else panic("the stack isn't empty")
+  value = @peek()
+  @locals.truncate(@locals.size - 1)
+  value
 }
 
 // Drops every local from slot `size` up, as when a function returns.
 pub inline fn Heap.pop_to(edit self, size: Size) {
   require size <= @stack_size()
-  tested claim @locals == (old @locals)[..size] and only_locals_differ(self, old self)
+  tested claim @locals.values() == (old @locals).values()[..size]
+    and only_locals_differ(self, old self)
 
   @locals.truncate(size)
 }
@@ -99,21 +105,22 @@ pub inline fn Heap.pop_to(edit self, size: Size) {
 pub inline fn Heap.peek(self, depth: Size = 0) -> Value {
   require depth < @stack_size()
 
-  @locals[@locals.size - 1 - depth]
+  @locals.values()[@locals.size - 1 - depth]
 }
 
 pub inline fn Heap.local(self, slot: Size) -> Value {
   require slot < @stack_size()
 
-  @locals[slot]
+  @locals.values()[slot]
 }
 
 pub inline fn Heap.set_local(edit self, slot: Size, value: Value) {
   require slot < @stack_size()
-  tested claim @locals == (old @locals)[..slot] + [value] + (old @locals)[slot + 1..]
+  tested claim @locals.values()
+    == (old @locals).values()[..slot] + [value] + (old @locals).values()[slot + 1..]
   tested claim only_locals_differ(self, old self)
 
-  @locals[slot] = value
+  @locals.set(slot, value)
 }
 
 spec fn only_locals_differ(a: Heap, b: Heap) -> Bool {
@@ -126,8 +133,7 @@ pub inline fn Heap.push_new(edit self, tag: u8, field_count: Size) -> ignorable 
     fails OutOfMemory {
   tested claim before Objects.full_trace { last Heap.batch_makes_room returned false }
 
-  address = @allocate(field_count + 1)
-  object = @objects.make_empty(address, tag, field_count)
+  object = @make_empty(tag, field_count)
   @locals.push(object)
   object
 }
@@ -139,11 +145,9 @@ pub inline fn Heap.pack(edit self, tag: u8, field_count: Size) -> ignorable Valu
   require field_count <= @stack_size()
   tested claim before Objects.full_trace { last Heap.batch_makes_room returned false }
 
-  address = @allocate(field_count + 1)
   first_slot = @locals.size - field_count
-  object = @objects.make(address, tag, @locals[first_slot..])
-  @locals.truncate(first_slot)
-  @locals.push(object)
+  object = @make(tag, first_slot)
+  @locals.replace_from(first_slot, object)
   object
 }
 
@@ -186,7 +190,7 @@ pub fn Heap.stats(self) -> Stats {
 // Runs a batch now. It frees every object that no local holds and whose count is zero, and then
 // those that only they pointed at. Dead cycles and objects with stuck counts are left.
 pub fn Heap.clear_table(edit self) {
-  @freed_by_batches += @objects.clear_table(@locals)
+  @freed_by_batches += @objects.clear_table(@locals.values())
   @batches += 1
   @schedule_batch()
 }
@@ -194,13 +198,49 @@ pub fn Heap.clear_table(edit self) {
 // Runs a full trace now. It frees every object that the locals can't reach, and unsticks each count
 // that fewer than seven fields are left to account for.
 pub fn Heap.collect(edit self) {
-  @freed_by_traces += @objects.full_trace(@locals)
+  @freed_by_traces += @objects.full_trace(@locals.values())
   @traces += 1
   @schedule_batch()
 }
 
 fn Heap.schedule_batch(edit self) {
   @table_limit = @objects.parked_count() + max(@options.batch_size, @locals.size)
+}
+
+// Most objects take a block that the last batch freed. Only that case is inlined into the caller.
+// The other makes the whole object in a call, so that this one has no tests to repeat after it.
+inline fn Heap.make_empty(edit self, tag: u8, field_count: Size) -> Value fails OutOfMemory {
+  if @can_reuse(field_count + 1) {
+    address = @objects.space.reuse(field_count + 1)
+    return @objects.make_empty(address, tag, field_count)
+  }
+
+  @allocate_empty(tag, field_count)
+}
+
+// The same, for an object whose fields are the locals from `first_slot` up.
+inline fn Heap.make(edit self, tag: u8, first_slot: Size) -> Value fails OutOfMemory {
+  size = @locals.size - first_slot + 1
+  if @can_reuse(size) {
+    address = @objects.space.reuse(size)
+    return @objects.make(address, tag, @locals.values()[first_slot..])
+  }
+
+  @allocate_packed(tag, first_slot)
+}
+
+inline fn Heap.can_reuse(self, size: Int) -> Bool {
+  @objects.parked_count() < @table_limit and @objects.space.can_reuse(size)
+}
+
+fn Heap.allocate_empty(edit self, tag: u8, field_count: Size) -> Value fails OutOfMemory {
+  address = @allocate(field_count + 1)
+  @objects.make_empty(address, tag, field_count)
+}
+
+fn Heap.allocate_packed(edit self, tag: u8, first_slot: Size) -> Value fails OutOfMemory {
+  address = @allocate(@locals.size - first_slot + 1)
+  @objects.make(address, tag, @locals.values()[first_slot..])
 }
 
 // Finds a block for a new object. Nothing else frees objects without being asked to.

@@ -29,7 +29,7 @@ test "pack turns the top locals into fields" {
   var heap = Heap.new()
   for n in 0..3 { heap.push(int(n)) }
   pair = heap.pack(0, 2)
-  expect heap.locals == [int(0), pair]
+  expect heap.locals.values() == [int(0), pair]
   expect heap.field(pair, 0) == int(1) and heap.field(pair, 1) == int(2)
 }
 
@@ -63,7 +63,7 @@ test "an object that doesn't fit leaves its fields on the stack" {
   heap.push(int(5))
   full = OutOfMemory { needed_words: 3, used_words: 2, max_words: 4 }
   expect heap.pack(0, 2) fails full
-  expect heap.locals == [first, int(5)] and heap.count(first) == 0
+  expect heap.locals.values() == [first, int(5)] and heap.count(first) == 0
   expect "{full}" == "no room for an object of 3 words: 2 are in use, and max_words is 4"
 }
 

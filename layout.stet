@@ -62,6 +62,15 @@ pub fn Value.of_int(number: Int63) -> Value {
   Value { bits: (u64.wrap(number) <<% 1) | 1 }
 }
 
+// A reference to the object at this address, whose header has the same tag and stamp.
+internal fn Value.reference(address: Address, tag: u8, stamp: u16) -> Value {
+  tested claim result.is_object() and result.address() == address and result.int() is none
+  tested claim Header.new(tag, 0, stamp).matches(result)
+  tested claim result.tag() == tag and not Header { bits: result.bits }.is_valid()
+
+  Value { bits: (u64(address) << 32) | (u64(stamp) << 16) | ((u64(tag) << 8) | reference_kind) }
+}
+
 pub fn Value.is_nil(self) -> Bool { @bits == 0 }
 
 pub fn Value.is_object(self) -> Bool { (@header_bits() & 0b11) == 0 }
@@ -152,14 +161,6 @@ pub fn Header.is_marked(self) -> Bool { (@bits & marked_bit) != 0 }
 // and references to objects whose counts are stuck, and can be freed without reading their fields.
 pub fn Header.is_holder(self) -> Bool { (@bits & holder_bit) != 0 }
 
-pub fn Header.reference(self, address: Address) -> Value {
-  tested claim result.is_object() and result.address() == address and result.int() is none
-  tested claim if @is_valid() { @matches(result) }
-  tested claim not Header { bits: result.bits }.is_valid()
-
-  Value { bits: (u64(address) << 32) | (@bits & stamp_and_tag_bits) | reference_kind }
-}
-
 // Whether this word is a header with the reference's stamp and tag.
 pub fn Header.matches(self, reference: Value) -> Bool {
   (u32.wrap(@bits ^ reference.header_bits()) & u32(stamp_and_tag_bits | header_kind_bits)) == 0
@@ -224,10 +225,10 @@ spec fn differ_only_in(mask: u64, a: Header, b: Header) -> Bool {
 
 // The claims above say which bits are left alone. This says that those bits hold everything else,
 // so that a wrong mask can't satisfy them.
-pub proof fn count_bits_hold_only_the_count(a: Header, b: Header, address: Address) {
+pub proof fn count_bits_hold_only_the_count(a: Header, b: Header, reference: Value) {
   require differ_only_in(count_bits, a, b)
 
   tested claim a.is_valid() == b.is_valid() and a.field_count() == b.field_count()
   tested claim a.is_parked() == b.is_parked() and a.is_marked() == b.is_marked()
-  tested claim a.is_holder() == b.is_holder() and a.reference(address) == b.reference(address)
+  tested claim a.is_holder() == b.is_holder() and a.matches(reference) == b.matches(reference)
 }

@@ -14,12 +14,12 @@ test "a count sticks at seven" {
 }
 
 test "a reference has its object's tag, and matches no other stamp" (tag: u8, stamp: u16) {
-  reference = Header.new(tag, max_words, stamp).reference(max_words)
+  reference = Value.reference(max_words, tag, stamp)
   expect reference.tag() == tag
   expect Header.new(tag, max_words, stamp).incremented().unparked().marked().matches(reference)
   expect not Header.new(tag, max_words, stamp +% 1).matches(reference)
 }
 
 test "each kind of value can be printed" {
-  expect "{Value.nil()} {Value.of_int(-3)} {Header.new(0, 0, 0).reference(9)}" == "nil -3 object@9"
+  expect "{Value.nil()} {Value.of_int(-3)} {Value.reference(9, 0, 0)}" == "nil -3 object@9"
 }

@@ -23,25 +23,26 @@ pub fn Objects.new(capacity: Address) -> Objects { Objects { space: Space.new(ca
 // Makes an object in a block from `space`, with every field nil.
 pub inline fn Objects.make_empty(edit self, address: Address, tag: u8, field_count: Size) -> Value {
   @space.words[address + 1..address + 1 + field_count].fill(Value.nil().bits)
-  @add_header(address, Header.new(tag, field_count, u16.wrap(@made)))
+  @add_header(address, tag, field_count)
 }
 
 // Makes an object in a block from `space`, with these fields.
 pub inline fn Objects.make(edit self, address: Address, tag: u8, fields: [Value]) -> Value {
-  var header = Header.new(tag, fields.size, u16.wrap(@made))
+  object = @add_header(address, tag, fields.size)
   for index, value in fields {
-    if @retain(value) { header = header.as_holder() }
     @space.words[address + 1 + index] = value.bits
+    @retain(value, address)
   }
 
-  @add_header(address, header)
+  object
 }
 
-inline fn Objects.add_header(edit self, address: Address, header: Header) -> Value {
-  @set_header(address, header)
-  @table.push(u32(address))
+inline fn Objects.add_header(edit self, address: Address, tag: u8, field_count: Size) -> Value {
+  stamp = u16.wrap(@made)
   @made += 1
-  header.reference(address)
+  @set_header(address, Header.new(tag, field_count, stamp))
+  @table.push(u32(address))
+  Value.reference(address, tag, stamp)
 }
 
 pub fn Objects.has(self, value: Value) -> Bool {
@@ -66,7 +67,7 @@ pub inline fn Objects.set_field(edit self, object: Value, index: Size, value: Va
 
   // The count goes down first, so that storing what's already there can't make it stick.
   @release(@value_at(address))
-  if @retain(value) { @make_holder(object.address()) }
+  @retain(value, object.address())
   @space.words[address] = value.bits
 }
 
@@ -85,13 +86,15 @@ inline fn Objects.field_address(self, object: Value, index: Size) -> Size {
   panic(if @has(object) { "the object has no field with that index" } else { not_an_object })
 }
 
-// Counts a field that now holds the value. Returns false if there's no count to keep.
-inline fn Objects.retain(edit self, value: Value) -> Bool {
-  if not value.is_object() { return false }
-  header = @checked_header(value)
-  if header.is_stuck() { return false }
-  @set_header(value.address(), header.incremented())
-  true
+// Counts a field of the holder that now has the value.
+inline fn Objects.retain(edit self, value: Value, holder: Address) {
+  if value.is_object() {
+    header = @checked_header(value)
+    if not header.is_stuck() {
+      @set_header(value.address(), header.incremented())
+      @make_holder(holder)
+    }
+  }
 }
 
 // Stops counting a field that held the value.

@@ -12,7 +12,8 @@ const max_small_size = 32
 // Fresh memory is taken this many words at a time, so capacity that's never needed costs nothing.
 const fresh_run_size = 1024
 
-const end_of_list = max_words
+// A link is the word that a free block starts with, and has the next one's address in its top half.
+const end_of_list: u64 = u64(max_words) << 32
 
 pub type BlockSize = Int where it >= 1
 
@@ -27,8 +28,8 @@ pub type Space {
   run_start: Address = 0,
   run_end: Address = 0,
 
-  // The first free block of each small size. A block's first word has the address of the next.
-  small_blocks: [u32; max_small_size + 1] = [u32(end_of_list); max_small_size + 1],
+  // A link to the first free block of each small size.
+  small_blocks: [u64; max_small_size + 1] = [end_of_list; max_small_size + 1],
 
   // The size and address of each of the other free blocks.
   large_blocks: SortedSet<(Int, Int)> = SortedSet.new(),
@@ -44,16 +45,25 @@ pub fn Space.grow_to(edit self, capacity: Address) {
 
 // Finds room for an object. The caller has to write its header and all of its fields.
 pub inline fn Space.allocate(edit self, size: BlockSize) -> Address? {
-  if size <= max_small_size and @small_blocks[size] != end_of_list {
-    @used += size
-    return @pop_small_block(size)
-  }
+  if @can_reuse(size) { return @reuse(size) }
 
   if size > @run_end - @run_start and not @start_run(size) { return none }
   address = @run_start
   @run_start += size
   @used += size
   address
+}
+
+// Whether there's a small block of just this size. The end of a list is past the end of the heap,
+// so one test also shows that the block can be written.
+pub inline fn Space.can_reuse(self, size: BlockSize) -> Bool {
+  size <= max_small_size and linked_address(@small_blocks[size]) + size <= @words.size
+}
+
+// The quick part of `allocate`, for when `can_reuse` has said yes.
+pub inline fn Space.reuse(edit self, size: BlockSize) -> Address {
+  @used += size
+  @pop_small_block(size)
 }
 
 // Takes back an object's words, and erases its header.
@@ -73,10 +83,10 @@ pub fn Space.has_room(self, size: Size, total: Size) -> Bool {
   }
 
   for block_size in size..=max_small_size {
-    var address: Address = @small_blocks[block_size]
-    while found < total and address != end_of_list {
+    var link = @small_blocks[block_size]
+    while found < total and link != end_of_list {
       found += block_size
-      address = @next_block(address)
+      link = @words[linked_address(link)]
     }
   }
 
@@ -160,8 +170,8 @@ fn Space.end_run(edit self) {
 
 inline fn Space.add_block(edit self, address: Address, size: Size) {
   if size <= max_small_size {
-    @words[address] = u64(@small_blocks[size]) << 32
-    @small_blocks[size] = u32(address)
+    @words[address] = @small_blocks[size]
+    @small_blocks[size] = u64(address) << 32
   } else {
     @add_large_block(address, size)
   }
@@ -172,10 +182,10 @@ fn Space.add_large_block(edit self, address: Address, size: Size) {
   _ = @large_blocks.add((size, address))
 }
 
-fn Space.pop_small_block(edit self, size: Size) -> Address {
-  address: Address = @small_blocks[size]
-  @small_blocks[size] = u32(@next_block(address))
+inline fn Space.pop_small_block(edit self, size: Size) -> Address {
+  address = linked_address(@small_blocks[size])
+  @small_blocks[size] = @words[address]
   address
 }
 
-fn Space.next_block(self, address: Address) -> Address { Int(@words[address] >> 32) }
+fn linked_address(link: u64) -> Address { Int(link >> 32) }
