@@ -170,10 +170,7 @@ pub inline fn Heap.set_field(edit self, object: Value, index: Size, value: Value
 }
 
 // The number of fields that point at the object, or none if its count is stuck.
-pub fn Heap.count(self, object: Value) -> Size? {
-  count = @objects.checked_header(object).count()
-  if count == layout.stuck_count { none } else { count }
-}
+pub fn Heap.count(self, object: Value) -> Size? { @objects.count(object) }
 
 pub fn Heap.stats(self) -> Stats {
   Stats {
@@ -229,8 +226,9 @@ inline fn Heap.make(edit self, tag: u8, first_slot: Size) -> Value fails OutOfMe
   @allocate_packed(tag, first_slot)
 }
 
+// This leaves room in the table for an object that `finish_release` has yet to park.
 inline fn Heap.can_reuse(self, size: Int) -> Bool {
-  @objects.parked_count() < @table_limit and @objects.space.can_reuse(size)
+  @objects.parked_count() + 1 < @table_limit and @objects.space.can_reuse(size)
 }
 
 fn Heap.allocate_empty(edit self, tag: u8, field_count: Size) -> Value fails OutOfMemory {
@@ -245,6 +243,7 @@ fn Heap.allocate_packed(edit self, tag: u8, first_slot: Size) -> Value fails Out
 
 // Finds a block for a new object. Nothing else frees objects without being asked to.
 inline fn Heap.allocate(edit self, size: Int) -> Address fails OutOfMemory {
+  @objects.finish_release()
   if @objects.parked_count() >= @table_limit { @clear_table() }
   @objects.space.allocate(size) else @allocate_when_full(size)
 }

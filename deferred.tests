@@ -103,6 +103,38 @@ test "an object that drops to zero again and again is parked once" {
   expect heap.objects.parked_count() == 2
 }
 
+test "an overwritten field has stopped counting before its object gains another" {
+  var heap = Heap.new()
+  target = heap.push_new(0, 0)
+  holder = heap.push_holder(target, 6)
+  heap.set_field(holder, 0, Value.nil())
+  expect heap.count(target) == 5
+
+  if each(true, false) {
+    _ = heap.push_holder(target, 1)
+  } else {
+    heap.set_field(holder, 0, target)
+  }
+
+  expect heap.count(target) == 6
+}
+
+test "an object that loses its last field brings the next batch closer" {
+  var heap = Heap.new(Options { batch_size: 2 })
+  target = heap.push_new(0, 0)
+  holder = heap.pack(0, 1)
+  for _ in 0..2 { heap.push_new(0, 0) }
+  heap.pop_to(1)
+  heap.clear_table()
+  batches = heap.stats().batches
+
+  heap.push_new(0, 0)
+  heap.set_field(holder, 0, Value.nil())
+  expect heap.stats().batches == batches
+  heap.push_new(0, 0)
+  expect heap.stats().batches == batches + 1 and not heap.has(target)
+}
+
 test "a batch runs once enough objects are parked" {
   var heap = Heap.new(Options { batch_size: 10 })
   for n in 0..35 {

@@ -6,13 +6,19 @@ import ./layout { Address, Header, Value }
 import ./space { Space }
 
 const not_an_object = "not an object, or one that was freed while no local reached it"
+const words_per_cache_line = 8
 
 pub type Objects {
   pub space: Space,
 
-  // The addresses of the parked objects, once each. Every object whose count is zero is here. One
+  // The addresses of the parked objects, once each. Every header whose count is zero is here. One
   // whose count has gone up since stays until the next batch, as finding it would take a search.
   table: List<u32> = [],
+
+  // The reference that `set_field` last overwrote, until its header has been told, and then nil.
+  // An old object's header is seldom in the cache, so the program goes on while it's fetched.
+  // Whatever reads or adds to that count, or looks at the table, has to allow for this first.
+  overwritten: Value = Value.nil(),
 
   // Objects made so far. The low bits stamp each new one.
   pub readonly made: Int = 0,
@@ -58,6 +64,12 @@ pub inline fn Objects.checked_header(self, object: Value) -> Header {
   @header(object.address())
 }
 
+// The number of fields that point at the object, or none if its count is stuck.
+pub fn Objects.count(self, object: Value) -> Size? {
+  header = @checked_header(object)
+  if header.is_stuck() { none } else { header.count() - Int(object == @overwritten) }
+}
+
 pub inline fn Objects.field(self, object: Value, index: Size) -> Value {
   @value_at(@field_address(object, index))
 }
@@ -65,8 +77,16 @@ pub inline fn Objects.field(self, object: Value, index: Size) -> Value {
 pub inline fn Objects.set_field(edit self, object: Value, index: Size, value: Value) {
   address = @field_address(object, index)
 
-  // The count goes down first, so that storing what's already there can't make it stick.
-  @release(@value_at(address))
+  before = @value_at(address)
+  if before.is_object() {
+    @finish_release()
+    @overwritten = before
+
+    // If it's dead then its fields will soon be read, and its block reused.
+    @space.words.prefetch(before.address())
+    @space.words.prefetch(before.address() + words_per_cache_line)
+  }
+
   @retain(value, object.address())
   @space.words[address] = value.bits
 }
@@ -91,14 +111,27 @@ inline fn Objects.retain(edit self, value: Value, holder: Address) {
   if value.is_object() {
     header = @checked_header(value)
     if not header.is_stuck() {
-      @set_header(value.address(), header.incremented())
+      @add_reference(value, header)
       @make_holder(holder)
     }
   }
 }
 
-// Stops counting a field that held the value.
-inline fn Objects.release(edit self, value: Value) {
+// For an object whose count isn't stuck.
+inline fn Objects.add_reference(edit self, object: Value, header: Header) {
+  if object != @overwritten {
+    @set_header(object.address(), header.incremented())
+    return
+  }
+
+  // The count goes down first, so that storing what was already there can't make it stick.
+  @finish_release()
+  @set_header(object.address(), @header(object.address()).incremented())
+}
+
+// Stops counting the field that was last overwritten, which may park one more object.
+pub inline fn Objects.finish_release(edit self) {
+  value = replace(edit @overwritten, Value.nil())
   if not value.is_object() { return }
   header = @header(value.address())
   if not header.is_stuck() { @set_header_and_park(value.address(), header.decremented()) }
@@ -118,6 +151,7 @@ pub fn Objects.parked_count(self) -> Size { @table.size }
 
 // Frees the parked objects that neither a field nor a local holds, and returns how many went.
 pub fn Objects.clear_table(edit self, locals: [Value]) -> Int {
+  @finish_release()
   for local in locals {
     if local.is_object() {
       @set_header(local.address(), @checked_header(local).marked())
@@ -133,6 +167,8 @@ pub fn Objects.clear_table(edit self, locals: [Value]) -> Int {
 // Frees every object that the locals can't reach, counts the references to the rest afresh, and
 // returns how many went.
 pub fn Objects.full_trace(edit self, locals: [Value]) -> Int {
+  @finish_release()
+
   // The table is rebuilt at the end. Till then it holds the objects whose fields are still to be
   // read.
   @table.clear()
