@@ -8,6 +8,9 @@ import ./space { Space }
 const not_an_object = "not an object, or one that was freed while no local reached it"
 const words_per_cache_line = 8
 
+// How many objects ahead a trace prefetches.
+const lookahead = 16
+
 pub type Objects {
   pub space: Space,
 
@@ -81,10 +84,7 @@ pub inline fn Objects.set_field(edit self, object: Value, index: Size, value: Va
   if before.is_object() {
     @finish_release()
     @overwritten = before
-
-    // If it's dead then its fields will soon be read, and its block reused.
-    @space.words.prefetch(before.address())
-    @space.words.prefetch(before.address() + words_per_cache_line)
+    @prefetch(before.address())
   }
 
   @retain(value, object.address())
@@ -178,8 +178,11 @@ pub fn Objects.full_trace(edit self, locals: [Value]) -> Int {
   }
 
   while @table.pop() is some(address) {
-    for index in 1..@header(address).size() {
-      value = @value_at(address + index)
+    if @table.get(@table.size - lookahead) is some(later) { @prefetch(later) }
+    end = address + @header(address).size()
+    for index in address + 1..end {
+      if index + lookahead < end { @prefetch_object(@value_at(index + lookahead)) }
+      value = @value_at(index)
       if not value.is_object() { continue }
 
       // This field may have been stored while the count was stuck.
@@ -215,6 +218,16 @@ fn Objects.refill_table(edit self, locals: [Value]) {
     if not local.is_object() { continue }
     @set_header_and_park(local.address(), @header(local.address()).unmarked())
   }
+}
+
+inline fn Objects.prefetch_object(self, value: Value) {
+  if value.is_object() { @space.words.prefetch(value.address()) }
+}
+
+// Starts to fetch an object's header and its first fields.
+inline fn Objects.prefetch(self, address: Address) {
+  @space.words.prefetch(address)
+  @space.words.prefetch(address + words_per_cache_line)
 }
 
 inline fn Objects.value_at(self, address: Size) -> Value { Value { bits: @space.words[address] } }

@@ -12,6 +12,9 @@ const max_small_size = 32
 // Fresh memory is taken this many words at a time, so capacity that's never needed costs nothing.
 const fresh_run_size = 1024
 
+// Each step of a sweep waits for the last one's header, so memory is fetched this many words ahead.
+const sweep_lookahead = 512
+
 // A link is the word that a free block starts with, and has the next one's address in its top half.
 const end_of_list: u64 = u64(max_words) << 32
 
@@ -108,6 +111,7 @@ pub fn Space.sweep(edit self, keep: fn(edit Header) -> Bool) {
       continue
     }
 
+    @words.prefetch(address + sweep_lookahead)
     size = header.size()
     if keep(edit header) {
       @words[address] = header.bits
