@@ -34,8 +34,8 @@ pub type Space {
   // A link to the first free block of each small size.
   small_blocks: [u64; max_small_size + 1] = [end_of_list; max_small_size + 1],
 
-  // The size and address of each of the other free blocks.
-  large_blocks: SortedSet<(Int, Int)> = SortedSet.new(),
+  // The other free blocks, by `block_key`.
+  large_blocks: SortedSet<u64> = SortedSet.new(),
 }
 
 pub fn Space.new(capacity: Address) -> Space { Space { capacity } }
@@ -77,12 +77,12 @@ pub inline fn Space.free(edit self, address: Address, size: Size) {
 
 // Whether the free blocks that could each hold `size` words add up to `total` words or more. It
 // leaves out the current run, which is empty after a sweep or an `allocate` that found no room.
-pub fn Space.has_room(self, size: Size, total: Size) -> Bool {
+pub fn Space.has_room(self, size: Address, total: Size) -> Bool {
   fresh = @capacity - @words.size
   var found = if fresh >= size { fresh } else { 0 }
-  for (block_size, _) in @large_blocks.iter().at_least((size, 0)) {
+  for key in @large_blocks.iter().at_least(block_key(size, 0)) {
     if found >= total { return true }
-    found += block_size
+    found += size_in(key)
   }
 
   for block_size in size..=max_small_size {
@@ -135,10 +135,11 @@ pub fn Space.merge(edit self) { @sweep((edit _) => true) }
 // a small block comes last, since it leaves scraps that few objects fit.
 fn Space.start_run(edit self, size: BlockSize) -> Bool {
   @end_run()
+  if size > @capacity { return false }
 
-  if @large_blocks.iter().at_least((size, 0)).first() is some((block_size, address)) {
-    _ = @large_blocks.remove((block_size, address))
-    (@run_start, @run_end) = (address, address + block_size)
+  if @large_blocks.iter().at_least(block_key(size, 0)).first() is some(key) {
+    _ = @large_blocks.remove(key)
+    (@run_start, @run_end) = (address_in(key), address_in(key) + size_in(key))
     return true
   }
 
@@ -183,7 +184,7 @@ inline fn Space.add_block(edit self, address: Address, size: Size) {
 
 fn Space.add_large_block(edit self, address: Address, size: Size) {
   @words[address] = 0
-  _ = @large_blocks.add((size, address))
+  _ = @large_blocks.add(block_key(size, address))
 }
 
 inline fn Space.pop_small_block(edit self, size: Size) -> Address {
@@ -191,5 +192,12 @@ inline fn Space.pop_small_block(edit self, size: Size) -> Address {
   @small_blocks[size] = @words[address]
   address
 }
+
+// Sorts blocks by size, and then by address. One word is quicker to compare than a pair.
+fn block_key(size: Address, address: Address) -> u64 { (u64(size) << 32) | u64(address) }
+
+fn size_in(key: u64) -> Size { Int(key >> 32) }
+
+fn address_in(key: u64) -> Address { Int(key & 0xffff_ffff) }
 
 fn linked_address(link: u64) -> Address { Int(link >> 32) }
