@@ -1,6 +1,6 @@
-// Compares the heap with a plain version of the spec, which has no table, no marks and no free
-// lists. The plain version is told when a batch or a trace ran, and works out for itself what
-// should go.
+// Compares the heap with a plain version of the spec, which has no headers, no marks and no free
+// lists. The plain version is told when a batch or a trace ran. It checks that one was due, and
+// works out for itself what should go.
 
 import random
 import ../deferred { Heap, Options, Value }
@@ -8,7 +8,24 @@ import ../deferred { Heap, Options, Value }
 type ModelObject { tag: u8, fields: List<Value>, is_stuck: Bool = false }
 
 // The heap's references serve as the objects' names.
-type Model { locals: List<Value> = [], objects: Map<Value, ModelObject> = Map() }
+type Model {
+  batch_size: Int,
+  locals: List<Value> = [],
+  objects: Map<Value, ModelObject> = Map(),
+
+  // These only decide when a batch is due, and not what it frees.
+  parked: Set<Value> = Set(),
+  parked_limit: Int,
+}
+
+fn Model.park_if_zero(edit self, value: Value) {
+  if value.is_object() and @count(value) == 0 { @parked.add(value) }
+}
+
+fn Model.schedule_batch(edit self) {
+  @parked = Set.of(@locals.filter(value => value.is_object() and @count(value) == 0))
+  @parked_limit = @parked.size + max(@batch_size, @locals.size)
+}
 
 fn Model.fields_pointing_at(self, target: Value) -> Int {
   var total = 0
@@ -41,15 +58,18 @@ fn Model.reachable(self) -> List<Value> {
 fn Model.batch(edit self) {
   loop {
     dead = @objects.keys().filter(name => @count(name) == 0 and not @locals.has(name))
-    if dead.is_empty() { return }
+    if dead.is_empty() { break }
     @objects.retain((name, _) => not dead.has(name))
   }
+
+  @schedule_batch()
 }
 
 fn Model.full_trace(edit self) {
   live = @reachable()
   @objects.retain((name, _) => live.has(name))
   for name in live { @objects[name].is_stuck = @fields_pointing_at(name) >= 7 }
+  @schedule_batch()
 }
 
 // The free words that are in stretches of at least `size`. Objects mustn't overlap or stick out.
@@ -78,9 +98,12 @@ type Step =
   | clear_table
   | collect
 
-type Run { options: Options, heap: Heap, model: Model = Model {} }
+type Run { options: Options, heap: Heap, model: Model, words_made: Int = 0 }
 
-fn Run.new(options: Options) -> Run { Run { options, heap: Heap.new(options) } }
+fn Run.new(options: Options) -> Run {
+  model = Model { batch_size: options.batch_size, parked_limit: options.batch_size }
+  Run { options, heap: Heap.new(options), model }
+}
 
 // A program may still use an object that it has just dropped, so this chooses among all that
 // haven't been freed.
@@ -103,12 +126,18 @@ fn Run.make(edit self, tag: u8, field_count: Int, is_packed: Bool) {
   }
 
   size = field_count + 1
-  if @heap.stats().batches > before.batches { @model.batch() }
+  ran_batch = @heap.stats().batches > before.batches
+  is_due = @model.parked.size >= @model.parked_limit
+
+  // A batch also runs if there's no room, but there must be until the heap has been filled once.
+  @words_made += size
+  expect ran_batch == is_due or (ran_batch and @words_made > before.capacity_words)
+  if ran_batch { @model.batch() }
   if @heap.stats().traces > before.traces {
     // A trace comes only after a batch that recovered too little.
     capacity = max(before.capacity_words, min(@model.locals.size, @options.max_words))
     room = @model.room_for(size, capacity)
-    expect @heap.stats().batches > before.batches
+    expect ran_batch
     expect room == 0 or (room < capacity / 4 and capacity < @options.max_words)
     @model.full_trace()
   }
@@ -129,6 +158,7 @@ fn Run.make(edit self, tag: u8, field_count: Int, is_packed: Bool) {
 
   expect not @model.objects.has(name)
   @model.objects[name] = ModelObject { tag, fields }
+  @model.parked.add(name)
   @model.locals.push(name)
   for field in fields { @model.stick_if_full(field) }
 }
@@ -167,10 +197,11 @@ fn Run.step(edit self, step: Step) {
 }
 
 fn Run.set_field(edit self, name: Value, pick: u8, value: Value) {
-  edit object = @model.objects.get(name) else return
-  if object.fields.is_empty() { return }
-  index = Int(pick) % object.fields.size
-  object.fields[index] = value
+  field_count = @model.objects.get(name)?.fields.size else 0
+  if field_count == 0 { return }
+  index = Int(pick) % field_count
+  @model.park_if_zero(replace(edit @model.objects[name].fields[index], Value.nil()))
+  @model.objects[name].fields[index] = value
   @model.stick_if_full(value)
   @heap.set_field(name, index, value)
 }
@@ -229,4 +260,10 @@ test "a long run in a tight heap gives what the plain version does" (seed: u64) 
   max_words = rng.between(20, 160)
   var run = Run.new(Options { initial_words: 16, max_words, batch_size: rng.between(1, 30) })
   for _ in 0..400 { run.step_and_compare(random_step(edit rng)) }
+}
+
+test "a long run in a roomy heap runs each batch just when the plain version does" (seed: u64) {
+  var rng = random.new(seed)
+  var run = Run.new(Options { batch_size: rng.between(1, 12) })
+  for _ in 0..200 { run.step_and_compare(random_step(edit rng)) }
 }
