@@ -76,16 +76,14 @@ pub fn Heap.new(options: Options = Options {}) -> Heap {
 pub inline fn Heap.stack_size(self) -> Size { @locals.size }
 
 pub inline fn Heap.push(edit self, value: Value) {
-  tested claim @locals.values() == (old @locals).values() + [value]
-    and only_locals_differ(self, old self)
+  claim @locals.values() == (old @locals).values() + [value] and only_locals_differ(self, old self)
 
   @locals.push(value)
 }
 
 pub inline fn Heap.pop(edit self) -> ignorable Value {
   require @stack_size() > 0
-  tested claim (old @locals).values() == @locals.values() + [result]
-    and only_locals_differ(self, old self)
+  claim (old @locals).values() == @locals.values() + [result] and only_locals_differ(self, old self)
 
   value = @peek()
   @locals.truncate(@locals.size - 1)
@@ -95,8 +93,7 @@ pub inline fn Heap.pop(edit self) -> ignorable Value {
 // Drops every local from slot `size` up, as when a function returns.
 pub inline fn Heap.pop_to(edit self, size: Size) {
   require size <= @stack_size()
-  tested claim @locals.values() == (old @locals).values()[..size]
-    and only_locals_differ(self, old self)
+  claim @locals.values() == (old @locals).values()[..size] and only_locals_differ(self, old self)
 
   @locals.truncate(size)
 }
@@ -116,9 +113,9 @@ pub inline fn Heap.local(self, slot: Size) -> Value {
 
 pub inline fn Heap.set_local(edit self, slot: Size, value: Value) {
   require slot < @stack_size()
-  tested claim @locals.values()
+  claim @locals.values()
     == (old @locals).values()[..slot] + [value] + (old @locals).values()[slot + 1..]
-  tested claim only_locals_differ(self, old self)
+  claim only_locals_differ(self, old self)
 
   @locals.set(slot, value)
 }
@@ -131,7 +128,7 @@ spec fn only_locals_differ(a: Heap, b: Heap) -> Bool {
 // to tell its kinds of object apart.
 pub inline fn Heap.push_new(edit self, tag: u8, field_count: Size) -> ignorable Value
     fails OutOfMemory {
-  tested claim before Objects.full_trace { last Heap.batch_makes_room returned false }
+  claim before Objects.full_trace { last Heap.batch_makes_room returned false }
 
   object = @make_empty(tag, field_count)
   @locals.push(object)
@@ -143,7 +140,7 @@ pub inline fn Heap.push_new(edit self, tag: u8, field_count: Size) -> ignorable 
 pub inline fn Heap.pack(edit self, tag: u8, field_count: Size) -> ignorable Value
     fails OutOfMemory {
   require field_count <= @stack_size()
-  tested claim before Objects.full_trace { last Heap.batch_makes_room returned false }
+  claim before Objects.full_trace { last Heap.batch_makes_room returned false }
 
   first_slot = @locals.size - field_count
   object = @make(tag, first_slot)
@@ -270,7 +267,7 @@ fn Heap.allocate_when_full(edit self, size: Int) -> Address fails OutOfMemory {
 
 // Clears the table, and returns whether that recovered enough to do without a full trace.
 fn Heap.batch_makes_room(edit self, size: Size) -> Bool {
-  tested claim Heap.clear_table returned _
+  claim Heap.clear_table returned _
 
   @clear_table()
   edit space = @objects.space

@@ -50,23 +50,23 @@ Value is Shown {
 }
 
 pub fn Value.nil() -> Value {
-  tested claim result.is_nil() and result.int() is none and not result.is_object()
+  claim result.is_nil() and result.int() is none and not result.is_object()
 
   Value { bits: 0 }
 }
 
 pub fn Value.of_int(number: Int63) -> Value {
-  tested claim result.int() == number and not result.is_nil() and not result.is_object()
-  tested claim not Header { bits: result.bits }.is_valid()
+  claim result.int() == number and not result.is_nil() and not result.is_object()
+  claim not Header { bits: result.bits }.is_valid()
 
   Value { bits: (u64.wrap(number) <<% 1) | 1 }
 }
 
 // A reference to the object at this address, whose header has the same tag and stamp.
 internal fn Value.reference(address: Address, tag: u8, stamp: u16) -> Value {
-  tested claim result.is_object() and result.address() == address and result.int() is none
-  tested claim Header.new(tag, 0, stamp).matches(result)
-  tested claim result.tag() == tag and not Header { bits: result.bits }.is_valid()
+  claim result.is_object() and result.address() == address and result.int() is none
+  claim every fields: FieldCount { Header.new(tag, fields, stamp).matches(result) }
+  claim result.tag() == tag and not Header { bits: result.bits }.is_valid()
 
   Value { bits: (u64(address) << 32) | (u64(stamp) << 16) | ((u64(tag) << 8) | reference_kind) }
 }
@@ -95,8 +95,9 @@ pub data Header { bits: u64 }
 // Nothing points at a new object, so it starts out parked. The stamp tells it from the objects that
 // had its address before.
 pub fn Header.new(tag: u8, field_count: FieldCount, stamp: u16) -> Header {
-  tested claim result.is_valid() and result.field_count() == field_count
-  tested claim result.count() == 0 and result.is_parked() and not result.is_marked()
+  claim result.is_valid() and result.field_count() == field_count
+  claim result.count() == 0 and result.is_parked() and not result.is_marked()
+  claim not result.is_holder()
 
   fixed = (u64(field_count) << 32) | (u64(tag) << 8) | parked_bit | count_bits | header_kind
   Header { bits: fixed | (u64(stamp) << 16) }
@@ -113,40 +114,41 @@ pub fn Header.size(self) -> Size { @field_count() + 1 }
 pub fn Header.count(self) -> Count { stuck_count - Int((@bits & count_bits) >> 3) }
 
 pub fn Header.is_stuck(self) -> Bool {
-  tested claim result == (@count() == stuck_count)
+  claim result == (@count() == stuck_count)
 
   (@bits & count_bits) == 0
 }
 
 pub fn Header.is_zero(self) -> Bool {
-  tested claim result == (@count() == 0)
+  claim result == (@count() == 0)
 
   (@bits & count_bits) == count_bits
 }
 
 // Whether the object belongs in the table, and isn't there.
 pub fn Header.needs_parking(self) -> Bool {
-  tested claim result == (@count() == 0 and not @is_parked())
+  claim result == (@count() == 0 and not @is_parked())
 
   (@bits & (count_bits | parked_bit)) == count_bits
 }
 
 // Whether no field holds the object, and no local that the batch has seen.
 pub fn Header.is_dead(self) -> Bool {
-  tested claim result == (@count() == 0 and not @is_marked())
+  claim result == (@count() == 0 and not @is_marked())
 
   (@bits & (count_bits | marked_bit)) == count_bits
 }
 
 // Whether it's dead, and isn't in the table, where the batch would come to it.
 pub fn Header.is_orphan(self) -> Bool {
-  tested claim result == (@is_dead() and not @is_parked())
+  claim result == (@is_dead() and not @is_parked())
 
   (@bits & (count_bits | marked_bit | parked_bit)) == count_bits
 }
 
+// Whether it's dead, and can be freed without reading its fields.
 pub fn Header.is_dead_leaf(self) -> Bool {
-  tested claim result == (@is_dead() and not @is_holder())
+  claim result == (@is_dead() and not @is_holder())
 
   (@bits & (count_bits | marked_bit | holder_bit)) == count_bits
 }
@@ -167,54 +169,54 @@ pub fn Header.matches(self, reference: Value) -> Bool {
 }
 
 pub fn Header.incremented(self) -> Header {
-  tested claim result.count() == min(@count() + 1, stuck_count)
-  tested claim differ_only_in(count_bits, self, result)
+  claim result.count() == min(@count() + 1, stuck_count)
+  claim differ_only_in(count_bits, self, result)
 
   if @is_stuck() { self } else { Header { bits: @bits - count_unit } }
 }
 
 pub fn Header.decremented(self) -> Header {
   require not @is_zero()
-  tested claim result.count() == if @count() == stuck_count { stuck_count } else { @count() - 1 }
-  tested claim differ_only_in(count_bits, self, result)
+  claim result.count() == if @count() == stuck_count { stuck_count } else { @count() - 1 }
+  claim differ_only_in(count_bits, self, result)
 
   if @is_stuck() { self } else { Header { bits: @bits + count_unit } }
 }
 
 pub fn Header.as_holder(self) -> Header {
-  tested claim result.is_holder() and differ_only_in(holder_bit, self, result)
+  claim result.is_holder() and differ_only_in(holder_bit, self, result)
 
   Header { bits: @bits | holder_bit }
 }
 
 pub fn Header.parked(self) -> Header {
-  tested claim result.is_parked() and differ_only_in(parked_bit, self, result)
+  claim result.is_parked() and differ_only_in(parked_bit, self, result)
 
   Header { bits: @bits | parked_bit }
 }
 
 pub fn Header.unparked(self) -> Header {
-  tested claim not result.is_parked() and differ_only_in(parked_bit, self, result)
+  claim not result.is_parked() and differ_only_in(parked_bit, self, result)
 
   Header { bits: @bits & ~parked_bit }
 }
 
 pub fn Header.marked(self) -> Header {
-  tested claim result.is_marked() and differ_only_in(marked_bit, self, result)
+  claim result.is_marked() and differ_only_in(marked_bit, self, result)
 
   Header { bits: @bits | marked_bit }
 }
 
 pub fn Header.unmarked(self) -> Header {
-  tested claim not result.is_marked() and differ_only_in(marked_bit, self, result)
+  claim not result.is_marked() and differ_only_in(marked_bit, self, result)
 
   Header { bits: @bits & ~marked_bit }
 }
 
 // For an object that a trace has just reached, and whose references it will count afresh.
 pub fn Header.reached(self) -> Header {
-  tested claim result.count() == 0 and result.is_marked() and not result.is_parked()
-  tested claim differ_only_in(count_bits | marked_bit | parked_bit, self, result)
+  claim result.count() == 0 and result.is_marked() and not result.is_parked()
+  claim differ_only_in(count_bits | marked_bit | parked_bit, self, result)
 
   Header { bits: (@bits & ~parked_bit) | count_bits | marked_bit }
 }
@@ -228,7 +230,7 @@ spec fn differ_only_in(mask: u64, a: Header, b: Header) -> Bool {
 pub proof fn count_bits_hold_only_the_count(a: Header, b: Header, reference: Value) {
   require differ_only_in(count_bits, a, b)
 
-  tested claim a.is_valid() == b.is_valid() and a.field_count() == b.field_count()
-  tested claim a.is_parked() == b.is_parked() and a.is_marked() == b.is_marked()
-  tested claim a.is_holder() == b.is_holder() and a.matches(reference) == b.matches(reference)
+  claim a.is_valid() == b.is_valid() and a.field_count() == b.field_count()
+  claim a.is_parked() == b.is_parked() and a.is_marked() == b.is_marked()
+  claim a.is_holder() == b.is_holder() and a.matches(reference) == b.matches(reference)
 }

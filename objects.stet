@@ -79,7 +79,6 @@ pub inline fn Objects.field(self, object: Value, index: Size) -> Value {
 
 pub inline fn Objects.set_field(edit self, object: Value, index: Size, value: Value) {
   address = @field_address(object, index)
-
   before = @value_at(address)
   if before.is_object() {
     @finish_release()

@@ -10,7 +10,11 @@ pub type Stack { slots: List<Value> = [], pub readonly size: Size = 0 } where si
 pub fn Stack.new() -> Stack { Stack {} }
 
 // The locals, from the bottom up.
-pub inline fn Stack.values(self) -> [Value] { @slots[..@size] }
+pub inline fn Stack.values(self) -> [Value] {
+  claim result.size == @size
+
+  @slots[..@size]
+}
 
 pub inline fn Stack.push(edit self, value: Value) {
   make_slot(edit @slots, @size)
