@@ -54,11 +54,13 @@ The times are from test/load.stet, on one core of a small virtual machine, whose
 | Work | Time |
 |-|-|
 | Copy a local to the top, and pop it into another | 1 ns |
-| Make a pair and drop it | 13 ns |
-| Make and drop an object that's in a cycle | 14 ns |
-| Make, visit and free a node of a tree with 131,071 of them | 35 ns |
-| Make, trace and free a link of a list with 10 million | 80 ns |
-| Replace one of 100,000 objects of mixed sizes, at random | 350 ns |
+| Make a pair and drop it | 10 ns |
+| Make and drop an object that's in a cycle | 16 ns |
+| Make, visit and free a node of a tree with 131,071 of them | 25 ns |
+| Make, trace and free a link of a list with 10 million | 50 ns |
+| Replace one of 100,000 objects of mixed sizes, at random | 85 ns |
+
+test/interpreter.stet is a whole run: 40 million calls that each make three objects, beside 37 MB of objects that stay. It takes 3.6 to 4.5 s, including the interpreter's own work, and peaks at 176 MB. Most of that memory is dead cycles, which wait until the heap fills up. Set `max_words` to have less of them and more traces.
 
 ## What's proved, tested and checked
 **Proved:**
@@ -71,6 +73,7 @@ The times are from test/load.stet, on one core of a small virtual machine, whose
 - An object that a local can reach is never freed, and keeps its fields.
 - Every count that isn't stuck equals the number of fields that point at its object.
 - A batch frees all that counts can show to be dead. A trace frees all that's unreachable, and repairs the counts.
+- A batch runs by itself when enough objects are parked, and not before unless the heap has filled up.
 - The heap keeps within `max_words`, and refuses an object only if it fits in no gap between the reachable ones.
 
 **Checked at run time,** with a panic: a slot or a field that doesn't exist, an integer that needs more than 63 bits, and a freed object, as above.

@@ -23,7 +23,8 @@ pub type BlockSize = Int where it >= 1
 pub type Space {
   internal words: List<u64> = [],
 
-  // How long `words` may get, and how many of them are in objects.
+  // How long `words` may get, and how many of them are in objects. As a Size, `used` would have its
+  // range tested for every object that's made or freed.
   pub readonly capacity: Address,
   pub readonly used: Int = 0,
 
