@@ -46,7 +46,7 @@ A `Value` is nil, a 63-bit integer or a reference. Make one with `Value.nil()` o
 
 `Heap.new` takes `Options { initial_words, max_words, batch_size }`. A word is 8 bytes, and an object takes one more than it has fields. The heap starts at 65,536 words, and can grow to 2^32 - 1 (32 GiB) unless you set `max_words` lower. The stack and the table are outside that limit.
 
-When a new object finds no room, the heap runs a batch. If that leaves less than a quarter of the heap usable it runs a full trace, and if that leaves less than half it doubles. At `max_words` it only traces when the object doesn't fit, and then `push_new` and `pack` may fail with `OutOfMemory`. Objects never move, so with mixed sizes that can happen before every word is used: about 86% were, in a trial with objects of 1 to 500 words.
+When a new object finds no room, the heap runs a batch. If that leaves less than a quarter of the heap usable it runs a full trace, and if that leaves less than half it doubles. At `max_words` it only traces when the object doesn't fit, and then `push_new` and `pack` may fail with `OutOfMemory`. Objects never move, so with mixed sizes that can happen before every word is used: about 86% were, in a trial with objects of 1 to 500 words. It's worse when lasting objects are scattered among dead cycles. With `max_words: 1 << 23`, test/interpreter.stet is usually refused an object of over 400 words while only 55% are in use.
 
 ## Speed
 The times are from test/load.stet, on one core of a small virtual machine, whose timings vary by up to a factor of two. These are its slower runs. Each includes the time in batches and traces.
@@ -60,7 +60,7 @@ The times are from test/load.stet, on one core of a small virtual machine, whose
 | Make, trace and free a link of a list with 10 million | 50 ns |
 | Replace one of 100,000 objects of mixed sizes, at random | 85 ns |
 
-test/interpreter.stet is a whole run: 40 million calls that each make three objects, beside 37 MB of objects that stay. It takes 3.6 to 4.5 s, including the interpreter's own work, and peaks at 176 MB. Most of that memory is dead cycles, which wait until the heap fills up. Set `max_words` to have less of them and more traces.
+test/interpreter.stet is a whole run: 40 million calls that each make three objects, beside 37 MB of objects that stay. It takes 3.6 to 5 s, including the interpreter's own work, and peaks at 176 MB. Most of that memory is dead cycles, which wait until the heap fills up. With `max_words: 1 << 24` it peaks at 137 MB, and is about 5% slower.
 
 ## What's proved, tested and checked
 **Proved:**
