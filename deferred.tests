@@ -91,6 +91,32 @@ test "a batch frees a chain as far as the link that a local holds" {
   expect heap.stats().freed_by_batches == 5 and heap.has(last) and heap.count(middle) == 0
 }
 
+// The wide object is freed either from the table, or because its only holder was.
+test "a batch releases every field of a wide object" {
+  width = each(3, 65, 256, 257, 65_537)
+  holders = each(0, 1)
+  var heap = Heap.new()
+  for _ in 0..width { heap.push_new(0, 0) }
+  last = heap.peek()
+  heap.pack(0, width)
+  for _ in 0..holders { heap.pack(0, 1) }
+  heap.clear_table()
+  expect heap.count(last) == 1
+
+  heap.set_local(0, last)
+  heap.clear_table()
+  expect heap.count(last) == 0 and heap.stats().objects == 1 and heap.stats().used_words == 1
+}
+
+test "a trace follows every field of a wide object" {
+  width = each(3, 65, 257, 65_537)
+  var heap = Heap.new()
+  for _ in 0..width { heap.push_new(0, 0) }
+  wide = heap.pack(0, width)
+  heap.collect()
+  expect every index in 0..width { heap.count(heap.field(wide, index)) == 1 }
+}
+
 test "an object that drops to zero again and again is parked once" {
   var heap = Heap.new()
   target = heap.push_new(0, 0)
@@ -272,6 +298,16 @@ test "a batch is enough if it leaves a quarter of the heap free" {
   expect heap.stats().traces == traces and heap.stats().capacity_words == capacity
 }
 
+test "a trace is enough if it leaves half of the heap free" {
+  (live_words, capacity) = each((50, 100), (51, 200))
+  var heap = Heap.new(Options { initial_words: 100 })
+  heap.push_new(0, live_words - 1)
+  cycle = heap.push_new(0, 99 - live_words)
+  heap.set_field(cycle, 0, heap.pop())
+  heap.push_new(0, 0)
+  expect heap.stats().traces == 1 and heap.stats().capacity_words == capacity
+}
+
 test "a heap that can't grow only traces if the object doesn't fit" {
   var heap = full_heap(97, 100)
   heap.push_new(0, 2)  // This needs the three free words to be merged.
@@ -351,6 +387,17 @@ test "a freed object isn't mistaken for the one that took its place" {
   var heap = Heap.new()
   stale = heap.stale_reference()
   expect stale.address() == heap.peek().address() and stale != heap.peek() and not heap.has(stale)
+}
+
+test "a freed object is told apart from the next 65,535 at its address" {
+  var heap = Heap.new()
+  stale = heap.stale_reference()
+  for _ in 1..65_536 {
+    expect heap.peek().address() == stale.address() and not heap.has(stale)
+    heap.pop()
+    heap.clear_table()
+    heap.push_new(0, 1)
+  }
 }
 
 type Misuse = read | store | scan | follow
