@@ -1,6 +1,6 @@
 // Compares the heap with a plain version of the spec, which has no headers, no marks and no free
-// lists. The plain version is told when a batch or a trace ran. It checks that one was due, and
-// works out for itself what should go.
+// lists. The plain version is told where objects went, and when one found no room. It works out for
+// itself when a batch or a trace is due, what should go, and how far the heap should grow.
 
 import random
 import ../deferred { Heap, Options, Value }
@@ -85,6 +85,18 @@ fn Model.room_for(self, size: Int, capacity: Int) -> Int {
   gaps.filter(gap => gap >= size).sum()
 }
 
+// What a full heap does, as the README has it. Returns how many traces ran, and the new capacity.
+fn Model.make_room(edit self, size: Int, capacity_before: Int, max_words: Int) -> (Int, Int) {
+  capacity = max(capacity_before, min(@locals.size, max_words))
+  @batch()
+  room = @room_for(size, capacity)
+  if room > 0 and (room >= capacity / 4 or capacity == max_words) { return (0, capacity) }
+
+  @full_trace()
+  if @room_for(size, capacity) >= max(1, capacity / 2) { return (1, capacity) }
+  (1, min(2 * max(size, capacity), max_words))
+}
+
 // A step's numbers choose among the slots, the fields or the values that exist at that point.
 type Step =
   | push(u8)
@@ -95,6 +107,7 @@ type Step =
   | pack(u8)
   | set_field(u8, u8, u8)
   | share(u8)
+  | pack_wide(u8, u8)
   | clear_table
   | collect
 
@@ -126,21 +139,22 @@ fn Run.make(edit self, tag: u8, field_count: Int, is_packed: Bool) {
   }
 
   size = field_count + 1
-  ran_batch = @heap.stats().batches > before.batches
+  batches = @heap.stats().batches - before.batches
   is_due = @model.parked.size >= @model.parked_limit
+  if is_due { @model.batch() }
 
   // A batch also runs if there's no room, but there must be until the heap has been filled once.
   @words_made += size
-  expect ran_batch == is_due or (ran_batch and @words_made > before.capacity_words)
-  if ran_batch { @model.batch() }
-  if @heap.stats().traces > before.traces {
-    // A trace comes only after a batch that recovered too little.
-    capacity = max(before.capacity_words, min(@model.locals.size, @options.max_words))
-    room = @model.room_for(size, capacity)
-    expect ran_batch
-    expect room == 0 or (room < capacity / 4 and capacity < @options.max_words)
-    @model.full_trace()
+  was_full = batches > Int(is_due)
+  expect batches == Int(is_due) + Int(was_full)
+  expect not was_full or @words_made > before.capacity_words
+  (traces, capacity) = if was_full {
+    @model.make_room(size, before.capacity_words, @options.max_words)
+  } else {
+    (0, before.capacity_words)
   }
+
+  expect @heap.stats().traces == before.traces + traces and @heap.stats().capacity_words == capacity
 
   name = made else {
     // An object is refused only if it wouldn't fit between the reachable ones.
@@ -185,6 +199,13 @@ fn Run.step(edit self, step: Step) {
       for _ in 0..4 { @push(@value(pick)) }
       @make(pick, 4, true)
     }
+    // This makes an object of up to 1,021 fields. All but the last are nil, so that no count
+    // sticks.
+    :pack_wide(width, pick) => {
+      for _ in 0..4 * Int(width) { @push(Value.nil()) }
+      @push(@value(pick))
+      @make(pick, 4 * Int(width) + 1, true)
+    }
     :clear_table => {
       @heap.clear_table()
       @model.batch()
@@ -199,7 +220,7 @@ fn Run.step(edit self, step: Step) {
 fn Run.set_field(edit self, name: Value, pick: u8, value: Value) {
   field_count = @model.objects.get(name)?.fields.size else 0
   if field_count == 0 { return }
-  index = Int(pick) % field_count
+  index = field_count - 1 - Int(pick) % field_count
   @model.park_if_zero(replace(edit @model.objects[name].fields[index], Value.nil()))
   @model.objects[name].fields[index] = value
   @model.stick_if_full(value)
@@ -266,4 +287,16 @@ test "a long run in a roomy heap runs each batch just when the plain version doe
   var rng = random.new(seed)
   var run = Run.new(Options { batch_size: rng.between(1, 12) })
   for _ in 0..200 { run.step_and_compare(random_step(edit rng)) }
+}
+
+test "wide objects in a heap of thousands of words give what the plain version does" (seed: u64) {
+  var rng = random.new(seed)
+  initial_words = rng.between(300, 3000)
+  var run = Run.new(Options { initial_words, max_words: rng.between(3000, 8000), batch_size: 20 })
+  for _ in 0..150 {
+    [width, pick] = rng.bytes(2) else panic("two bytes were asked for")
+    run.step_and_compare(
+      if rng.below(4) == 0 { :pack_wide(width, pick) } else { random_step(edit rng) }
+    )
+  }
 }
