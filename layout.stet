@@ -65,7 +65,7 @@ pub fn Value.of_int(number: Int63) -> Value {
 // A reference to the object at this address, whose header has the same tag and stamp.
 internal fn Value.reference(address: Address, tag: u8, stamp: u16) -> Value {
   claim result.is_object() and result.address() == address and result.int() is none
-  claim every fields: FieldCount { Header.new(tag, fields, stamp).matches(result) }
+  claim result.name() == name_of(tag, stamp)
   claim result.tag() == tag and not Header { bits: result.bits }.is_valid()
 
   Value { bits: (u64(address) << 32) | (u64(stamp) << 16) | ((u64(tag) << 8) | reference_kind) }
@@ -90,147 +90,210 @@ pub fn Value.tag(self) -> u8? {
 
 internal fn Value.address(self) -> Address { Int(@bits >> 32) }
 
+// A stamp and a tag as one number, which an object's header shares with each reference to it.
+internal spec fn name_of(tag: u8, stamp: u16) -> Int { Int(stamp) * 256 + Int(tag) }
+
+internal spec fn Value.name(self) -> Int {
+  opaque
+
+  name_of(u8.wrap(@bits >> 8), u16.wrap(@bits >> 16))
+}
+
 pub data Header { bits: u64 }
+
+// All that a header says. Each function below claims what it reads of these or does to them, so no
+// other proof has to deal with bits.
+pub spec data Parts {
+  is_valid: Bool,
+  field_count: Int,
+  name: Int,
+  count: Int,
+  is_holder: Bool,
+  is_parked: Bool,
+  is_marked: Bool,
+}
+
+pub spec fn Header.parts(self) -> Parts {
+  opaque
+
+  claim 0 <= result.count <= 7 and 0 <= result.field_count <= max_words
+
+  Parts {
+    is_valid: (@bits & 0b101) == 0b100,
+    field_count: Int(@bits >> 32),
+    name: name_of(u8.wrap(@bits >> 8), u16.wrap(@bits >> 16)),
+    count: 7 - Int((@bits >> 3) & 0b111),
+    is_holder: (@bits & 0b10) != 0,
+    is_parked: (@bits & 0b100_0000) != 0,
+    is_marked: (@bits & 0b1000_0000) != 0,
+  }
+}
+
+pub spec fn Parts.new(name: Int, field_count: Int) -> Parts {
+  Parts {
+    is_valid: true,
+    field_count,
+    name,
+    count: 0,
+    is_holder: false,
+    is_parked: true,
+    is_marked: false,
+  }
+}
 
 // Nothing points at a new object, so it starts out parked. The stamp tells it from the objects that
 // had its address before.
 pub fn Header.new(tag: u8, field_count: FieldCount, stamp: u16) -> Header {
-  claim result.is_valid() and result.field_count() == field_count
-  claim result.count() == 0 and result.is_parked() and not result.is_marked()
-  claim not result.is_holder()
+  claim result.parts() == Parts.new(name_of(tag, stamp), field_count)
 
   fixed = (u64(field_count) << 32) | (u64(tag) << 8) | parked_bit | count_bits | header_kind
   Header { bits: fixed | (u64(stamp) << 16) }
 }
 
 // Whether this word really is a header, and not a field or free space.
-pub fn Header.is_valid(self) -> Bool { (@bits & header_kind_bits) == header_kind }
+pub fn Header.is_valid(self) -> Bool {
+  claim result == @parts().is_valid
 
-pub fn Header.field_count(self) -> FieldCount { Int(@bits >> 32) }
+  (@bits & header_kind_bits) == header_kind
+}
+
+pub fn Header.field_count(self) -> FieldCount {
+  claim result == @parts().field_count
+
+  Int(@bits >> 32)
+}
 
 // The words that the object takes, including this one.
-pub fn Header.size(self) -> Size { @field_count() + 1 }
+pub fn Header.size(self) -> Size {
+  claim result == @parts().field_count + 1
 
-pub fn Header.count(self) -> Count { stuck_count - Int((@bits & count_bits) >> 3) }
+  @field_count() + 1
+}
+
+pub fn Header.count(self) -> Count {
+  claim result == @parts().count
+
+  stuck_count - Int((@bits & count_bits) >> 3)
+}
 
 pub fn Header.is_stuck(self) -> Bool {
-  claim result == (@count() == stuck_count)
+  claim result == (@parts().count == stuck_count)
 
   (@bits & count_bits) == 0
 }
 
 pub fn Header.is_zero(self) -> Bool {
-  claim result == (@count() == 0)
+  claim result == (@parts().count == 0)
 
   (@bits & count_bits) == count_bits
 }
 
 // Whether the object belongs in the table, and isn't there.
 pub fn Header.needs_parking(self) -> Bool {
-  claim result == (@count() == 0 and not @is_parked())
+  claim result == (@parts().count == 0 and not @parts().is_parked)
 
   (@bits & (count_bits | parked_bit)) == count_bits
 }
 
 // Whether no field holds the object, and no local that the batch has seen.
 pub fn Header.is_dead(self) -> Bool {
-  claim result == (@count() == 0 and not @is_marked())
+  claim result == (@parts().count == 0 and not @parts().is_marked)
 
   (@bits & (count_bits | marked_bit)) == count_bits
 }
 
 // Whether it's dead, and isn't in the table, where the batch would come to it.
 pub fn Header.is_orphan(self) -> Bool {
-  claim result == (@is_dead() and not @is_parked())
+  claim result == (@parts().count == 0 and not @parts().is_marked and not @parts().is_parked)
 
   (@bits & (count_bits | marked_bit | parked_bit)) == count_bits
 }
 
 // Whether it's dead, and can be freed without reading its fields.
 pub fn Header.is_dead_leaf(self) -> Bool {
-  claim result == (@is_dead() and not @is_holder())
+  claim result == (@parts().count == 0 and not @parts().is_marked and not @parts().is_holder)
 
   (@bits & (count_bits | marked_bit | holder_bit)) == count_bits
 }
 
 // Whether the object is in the table, which keeps it from being added twice.
-pub fn Header.is_parked(self) -> Bool { (@bits & parked_bit) != 0 }
+pub fn Header.is_parked(self) -> Bool {
+  claim result == @parts().is_parked
+
+  (@bits & parked_bit) != 0
+}
 
 // Whether the batch or the trace that's under way has reached the object.
-pub fn Header.is_marked(self) -> Bool { (@bits & marked_bit) != 0 }
+pub fn Header.is_marked(self) -> Bool {
+  claim result == @parts().is_marked
+
+  (@bits & marked_bit) != 0
+}
 
 // Whether any field may be part of another object's count. Most objects hold only integers, nils
 // and references to objects whose counts are stuck, and can be freed without reading their fields.
-pub fn Header.is_holder(self) -> Bool { (@bits & holder_bit) != 0 }
+pub fn Header.is_holder(self) -> Bool {
+  claim result == @parts().is_holder
+
+  (@bits & holder_bit) != 0
+}
 
 // Whether this word is a header with the reference's stamp and tag.
 pub fn Header.matches(self, reference: Value) -> Bool {
+  claim if (reference.bits & 0xff) == reference_kind {
+    result == (@parts().is_valid and @parts().name == reference.name())
+  }
+
   (u32.wrap(@bits ^ reference.header_bits()) & u32(stamp_and_tag_bits | header_kind_bits)) == 0
 }
 
 pub fn Header.incremented(self) -> Header {
-  claim result.count() == min(@count() + 1, stuck_count)
-  claim differ_only_in(count_bits, self, result)
+  claim result.parts() == Parts { ..@parts(), count: min(@parts().count + 1, stuck_count) }
 
   if @is_stuck() { self } else { Header { bits: @bits - count_unit } }
 }
 
 pub fn Header.decremented(self) -> Header {
   require not @is_zero()
-  claim result.count() == if @count() == stuck_count { stuck_count } else { @count() - 1 }
-  claim differ_only_in(count_bits, self, result)
+  claim result.parts()
+    == Parts { ..@parts(), count: @parts().count - Int(@parts().count < stuck_count) }
 
   if @is_stuck() { self } else { Header { bits: @bits + count_unit } }
 }
 
 pub fn Header.as_holder(self) -> Header {
-  claim result.is_holder() and differ_only_in(holder_bit, self, result)
+  claim result.parts() == Parts { ..@parts(), is_holder: true }
 
   Header { bits: @bits | holder_bit }
 }
 
 pub fn Header.parked(self) -> Header {
-  claim result.is_parked() and differ_only_in(parked_bit, self, result)
+  claim result.parts() == Parts { ..@parts(), is_parked: true }
 
   Header { bits: @bits | parked_bit }
 }
 
 pub fn Header.unparked(self) -> Header {
-  claim not result.is_parked() and differ_only_in(parked_bit, self, result)
+  claim result.parts() == Parts { ..@parts(), is_parked: false }
 
   Header { bits: @bits & ~parked_bit }
 }
 
 pub fn Header.marked(self) -> Header {
-  claim result.is_marked() and differ_only_in(marked_bit, self, result)
+  claim result.parts() == Parts { ..@parts(), is_marked: true }
 
   Header { bits: @bits | marked_bit }
 }
 
 pub fn Header.unmarked(self) -> Header {
-  claim not result.is_marked() and differ_only_in(marked_bit, self, result)
+  claim result.parts() == Parts { ..@parts(), is_marked: false }
 
   Header { bits: @bits & ~marked_bit }
 }
 
 // For an object that a trace has just reached, and whose references it will count afresh.
 pub fn Header.reached(self) -> Header {
-  claim result.count() == 0 and result.is_marked() and not result.is_parked()
-  claim differ_only_in(count_bits | marked_bit | parked_bit, self, result)
+  claim result.parts() == Parts { ..@parts(), count: 0, is_marked: true, is_parked: false }
 
   Header { bits: (@bits & ~parked_bit) | count_bits | marked_bit }
-}
-
-spec fn differ_only_in(mask: u64, a: Header, b: Header) -> Bool {
-  (a.bits & ~mask) == (b.bits & ~mask)
-}
-
-// The claims above say which bits are left alone. This says that those bits hold everything else,
-// so that a wrong mask can't satisfy them.
-pub proof fn count_bits_hold_only_the_count(a: Header, b: Header, reference: Value) {
-  require differ_only_in(count_bits, a, b)
-
-  claim a.is_valid() == b.is_valid() and a.field_count() == b.field_count()
-  claim a.is_parked() == b.is_parked() and a.is_marked() == b.is_marked()
-  claim a.is_holder() == b.is_holder() and a.matches(reference) == b.matches(reference)
 }
