@@ -1,6 +1,6 @@
 // The inner loops of a batch, which free the dead objects in the table and all that only they held.
 
-import ./layout { Address, FieldCount, Header, Value, max_words }
+import ./layout { Address, FieldCount, Value, max_words }
 import ./space { Space }
 
 // Dead objects that are waiting to be freed. They're linked through the low halves of their
@@ -10,13 +10,13 @@ type DeadList { first: Address = end_of_list }
 const end_of_list = max_words
 
 inline fn DeadList.push(edit self, edit space: Space, address: Address, field_count: FieldCount) {
-  space.words[address] = (u64(field_count) << 32) | u64(@first)
+  space.set_note(address, (u64(field_count) << 32) | u64(@first))
   @first = address
 }
 
 inline fn DeadList.pop(edit self, space: Space) -> (Address, FieldCount)? {
   if @first == end_of_list { return none }
-  link = space.words[@first]
+  link = space.note(@first)
   (replace(edit @first, Int(u32.wrap(link))), Int(link >> 32))
 }
 
@@ -27,7 +27,7 @@ pub fn free_dead(edit space: Space, table: [u32]) -> Int {
 
   // The newest go first, so that the objects they hold are usually at zero when their turn comes.
   for address in reverse table {
-    header = Header { bits: space.words[address] }
+    header = space.header(address)
     if header.is_dead_leaf() {
       space.free(address, header.size())
     } else if header.is_dead() {
@@ -38,7 +38,7 @@ pub fn free_dead(edit space: Space, table: [u32]) -> Int {
         freed += 1
       }
     } else {
-      space.words[address] = header.unparked().bits
+      space.set_header(address, header.unparked())
       freed -= 1
     }
   }
@@ -54,16 +54,14 @@ inline fn free_holder(
 ) {
   // Pairs are common enough to be spared the loop.
   if field_count == 2 {
-    (second, first) = (space.words[address + 2], space.words[address + 1])
-    release(edit space, Value { bits: first }, edit dead)
-    release(edit space, Value { bits: second }, edit dead)
+    (second, first) = (space.field(address, 1), space.field(address, 0))
+    release(edit space, first, edit dead)
+    release(edit space, second, edit dead)
     space.free(address, 3)
     return
   }
 
-  for index in address + 1..=address + field_count {
-    release(edit space, Value { bits: space.words[index] }, edit dead)
-  }
+  for index in 0..field_count { release(edit space, space.field(address, index), edit dead) }
 
   space.free(address, field_count + 1)
 }
@@ -71,7 +69,7 @@ inline fn free_holder(
 inline fn release(edit space: Space, value: Value, edit dead: DeadList) {
   if not value.is_object() { return }
   address = value.address()
-  before = Header { bits: space.words[address] }
+  before = space.header(address)
   if before.is_stuck() { return }
 
   // One that's parked has its turn still to come, and one that's marked is parked after the batch.
@@ -79,6 +77,6 @@ inline fn release(edit space: Space, value: Value, edit dead: DeadList) {
   if header.is_orphan() {
     dead.push(edit space, address, header.field_count())
   } else {
-    space.words[address] = header.bits
+    space.set_header(address, header)
   }
 }

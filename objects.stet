@@ -31,15 +31,16 @@ pub fn Objects.new(capacity: Address) -> Objects { Objects { space: Space.new(ca
 
 // Makes an object in a block from `space`, with every field nil.
 pub inline fn Objects.make_empty(edit self, address: Address, tag: u8, field_count: Size) -> Value {
-  @space.words[address + 1..address + 1 + field_count].fill(Value.nil().bits)
-  @add_header(address, tag, field_count)
+  object = @add_header(address, tag, field_count)
+  @space.fill_with_nil(address, field_count)
+  object
 }
 
 // Makes an object in a block from `space`, with these fields.
 pub inline fn Objects.make(edit self, address: Address, tag: u8, fields: [Value]) -> Value {
   object = @add_header(address, tag, fields.size)
   for index, value in fields {
-    @space.words[address + 1 + index] = value.bits
+    @space.set_field(address, index, value)
     @retain(value, address)
   }
 
@@ -49,22 +50,22 @@ pub inline fn Objects.make(edit self, address: Address, tag: u8, fields: [Value]
 inline fn Objects.add_header(edit self, address: Address, tag: u8, field_count: Size) -> Value {
   stamp = u16.wrap(@made)
   @made += 1
-  @set_header(address, Header.new(tag, field_count, stamp))
+  @space.add_object(address, field_count + 1, Header.new(tag, field_count, stamp))
   @table.push(u32(address))
   Value.reference(address, tag, stamp)
 }
 
 pub fn Objects.has(self, value: Value) -> Bool {
   value.is_object()
-    and @space.words.get(value.address()) is some(bits)
-    and Header { bits }.matches(value)
+    and value.address() < @space.words.size
+    and @space.header(value.address()).matches(value)
 }
 
 // For a reference that comes from the package's user. One that's read from a field was checked when
 // it was stored, and has been counted since.
 pub inline fn Objects.checked_header(self, object: Value) -> Header {
   if not @has(object) { panic(not_an_object) }
-  @header(object.address())
+  @space.header(object.address())
 }
 
 // The number of fields that point at the object, or none if its count is stuck.
@@ -74,12 +75,12 @@ pub fn Objects.count(self, object: Value) -> Size? {
 }
 
 pub inline fn Objects.field(self, object: Value, index: Size) -> Value {
-  @value_at(@field_address(object, index))
+  @check_field(object, index)
+  @space.field(object.address(), index)
 }
 
 pub inline fn Objects.set_field(edit self, object: Value, index: Size, value: Value) {
-  address = @field_address(object, index)
-  before = @value_at(address)
+  before = @field(object, index)
   if before.is_object() {
     @finish_release()
     @overwritten = before
@@ -87,19 +88,18 @@ pub inline fn Objects.set_field(edit self, object: Value, index: Size, value: Va
   }
 
   @retain(value, object.address())
-  @space.words[address] = value.bits
+  @space.set_field(object.address(), index, value)
 }
 
 inline fn Objects.make_holder(edit self, address: Address) {
-  @set_header(address, @header(address).as_holder())
+  @space.set_header(address, @space.header(address).as_holder())
 }
 
-inline fn Objects.field_address(self, object: Value, index: Size) -> Size {
+inline fn Objects.check_field(self, object: Value, index: Size) {
   // If the field is inside the heap then so is the header, which saves a test.
-  address = object.address() + 1 + index
-  if address < @space.words.size and object.is_object() {
-    header = @header(object.address())
-    if header.matches(object) and index < header.field_count() { return address }
+  if object.address() + 1 + index < @space.words.size and object.is_object() {
+    header = @space.header(object.address())
+    if header.matches(object) and index < header.field_count() { return }
   }
 
   panic(if @has(object) { "the object has no field with that index" } else { not_an_object })
@@ -119,30 +119,30 @@ inline fn Objects.retain(edit self, value: Value, holder: Address) {
 // For an object whose count isn't stuck.
 inline fn Objects.add_reference(edit self, object: Value, header: Header) {
   if object != @overwritten {
-    @set_header(object.address(), header.incremented())
+    @space.set_header(object.address(), header.incremented())
     return
   }
 
   // The count goes down first, so that storing what was already there can't make it stick.
   @finish_release()
-  @set_header(object.address(), @header(object.address()).incremented())
+  @space.set_header(object.address(), @space.header(object.address()).incremented())
 }
 
 // Stops counting the field that was last overwritten, which may park one more object.
 pub inline fn Objects.finish_release(edit self) {
   value = replace(edit @overwritten, Value.nil())
   if not value.is_object() { return }
-  header = @header(value.address())
+  header = @space.header(value.address())
   if not header.is_stuck() { @set_header_and_park(value.address(), header.decremented()) }
 }
 
 // Stores an object's header, and parks the object if its count is zero.
 inline fn Objects.set_header_and_park(edit self, address: Address, header: Header) {
   if header.needs_parking() {
-    @set_header(address, header.parked())
+    @space.set_header(address, header.parked())
     @table.push(u32(address))
   } else {
-    @set_header(address, header)
+    @space.set_header(address, header)
   }
 }
 
@@ -153,7 +153,7 @@ pub fn Objects.clear_table(edit self, locals: [Value]) -> Int {
   @finish_release()
   for local in locals {
     if local.is_object() {
-      @set_header(local.address(), @checked_header(local).marked())
+      @space.set_header(local.address(), @checked_header(local).marked())
     }
   }
 
@@ -173,31 +173,30 @@ pub fn Objects.full_trace(edit self, locals: [Value]) -> Int {
   @table.clear()
   for local in locals {
     if not local.is_object() { continue }
-    @set_header(local.address(), @reach(local.address(), @checked_header(local)))
+    @space.set_header(local.address(), @reach(local.address(), @checked_header(local)))
   }
 
   while @table.pop() is some(address) {
     if @table.get(@table.size - lookahead) is some(later) { @prefetch(later) }
-    end = address + @header(address).size()
-    for index in address + 1..end {
-      if index + lookahead < end { @prefetch_object(@value_at(index + lookahead)) }
-      value = @value_at(index)
+    field_count = @space.header(address).field_count()
+    for index in 0..field_count {
+      if index + lookahead < field_count {
+        @prefetch_object(@space.field(address, index + lookahead))
+      }
+
+      value = @space.field(address, index)
       if not value.is_object() { continue }
 
       // This field may have been stored while the count was stuck.
       @make_holder(address)
-      @set_header(value.address(), @reach(value.address(), @header(value.address())).incremented())
+      @space.set_header(
+        value.address(),
+        @reach(value.address(), @space.header(value.address())).incremented(),
+      )
     }
   }
 
-  var freed = 0
-  @space.sweep((edit header) => {
-    is_reachable = header.is_marked()
-    freed += Int(not is_reachable)
-    header = header.unmarked()
-    is_reachable
-  })
-
+  freed = @space.sweep(frees_unmarked: true)
   @refill_table(locals)
   freed
 }
@@ -215,7 +214,7 @@ inline fn Objects.reach(edit self, address: Address, header: Header) -> Header {
 fn Objects.refill_table(edit self, locals: [Value]) {
   for local in locals {
     if not local.is_object() { continue }
-    @set_header_and_park(local.address(), @header(local.address()).unmarked())
+    @set_header_and_park(local.address(), @space.header(local.address()).unmarked())
   }
 }
 
@@ -227,14 +226,4 @@ inline fn Objects.prefetch_object(self, value: Value) {
 inline fn Objects.prefetch(self, address: Address) {
   @space.words.prefetch(address)
   @space.words.prefetch(address + words_per_cache_line)
-}
-
-inline fn Objects.value_at(self, address: Size) -> Value { Value { bits: @space.words[address] } }
-
-inline fn Objects.header(self, address: Address) -> Header {
-  Header { bits: @space.words[address] }
-}
-
-inline fn Objects.set_header(edit self, address: Address, header: Header) {
-  @space.words[address] = header.bits
 }

@@ -1,7 +1,7 @@
 // Allocates a block, and writes a header there as the heap would.
 fn Space.place(edit self, size: Size, tag: u8 = 0) -> Address? {
   address = try @allocate(size)
-  @words[address] = Header.new(tag, size - 1, 0).bits
+  @add_object(address, size, Header.new(tag, size - 1, 0))
   address
 }
 
@@ -29,14 +29,15 @@ test "a large object takes the smallest block that it fits" {
   expect space.place(50) == 132 and space.place(90) == 0 and space.place(41) is none
 }
 
-test "a sweep frees what isn't kept, and merges it with its neighbors" {
+test "a sweep frees what isn't marked, and merges it with its neighbors" {
   var space = Space.new(12)
   for size in [3, 2, 3, 4] { _ = space.place(size) }
   space.free(0, 3)
   space.free(5, 3)
   expect space.has_room(3, 6) and not space.has_room(3, 7) and space.place(8) is none
 
-  space.sweep((edit header) => header.size() != 2)
+  space.set_header(8, space.header(8).marked())
+  expect space.sweep(frees_unmarked: true) == 1 and not space.header(8).is_marked()
   expect space.used == 4 and space.place(8) == 0
 }
 

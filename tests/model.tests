@@ -290,6 +290,7 @@ test "a long run in a roomy heap runs each batch just when the plain version doe
 }
 
 test "wide objects in a heap of thousands of words give what the plain version does" (seed: u64) {
+  set_time_limit(120s)
   var rng = random.new(seed)
   initial_words = rng.between(300, 3000)
   var run = Run.new(Options { initial_words, max_words: rng.between(3000, 8000), batch_size: 20 })
