@@ -38,7 +38,15 @@ const stamp_and_tag_bits: u64 = 0xffff_ff00
 
 // What a local or a field holds: nil, an integer or a reference to an object. Two references to
 // live objects are equal if they're to the same one.
-pub type Value { internal bits: u64 }
+pub type Value { internal readonly bits: u64 }
+  claim is_value(@bits)
+
+// The three kinds of word that a value can be.
+internal spec fn is_value(bits: u64) -> Bool {
+  opaque
+
+  bits == 0 or (bits & 1) == 1 or (bits & 0xff) == reference_kind
+}
 
 pub Value is Equal
 
@@ -71,6 +79,14 @@ internal fn Value.reference(address: Address, tag: u8, stamp: u16) -> Value {
   Value { bits: (u64(address) << 32) | (u64(stamp) << 16) | ((u64(tag) << 8) | reference_kind) }
 }
 
+// For a word that was stored in a field.
+internal inline fn Value.from_bits(bits: u64) -> Value {
+  proved require is_value(bits)
+  claim result.bits == bits
+
+  Value { bits }
+}
+
 pub fn Value.is_nil(self) -> Bool { @bits == 0 }
 
 pub fn Value.is_object(self) -> Bool { (@header_bits() & 0b11) == 0 }
@@ -97,6 +113,18 @@ internal spec fn Value.name(self) -> Int {
   opaque
 
   name_of(u8.wrap(@bits >> 8), u16.wrap(@bits >> 16))
+}
+
+// Neither a sweep nor a stale reference can take a field for the start of an object.
+pub proof fn no_value_is_a_header(value: Value) {
+  claim not Header { bits: value.bits }.parts().is_valid
+}
+
+// An object has just one reference, so comparing two tells whether they're to the same object.
+pub proof fn one_reference_for_each_object(a: Value, b: Value) {
+  require a.is_object() and b.is_object()
+
+  claim (a == b) == (a.address() == b.address() and a.name() == b.name())
 }
 
 pub data Header { bits: u64 }
@@ -240,7 +268,7 @@ pub fn Header.is_holder(self) -> Bool {
 
 // Whether this word is a header with the reference's stamp and tag.
 pub fn Header.matches(self, reference: Value) -> Bool {
-  claim if (reference.bits & 0xff) == reference_kind {
+  claim if reference.is_object() {
     result == (@parts().is_valid and @parts().name == reference.name())
   }
 

@@ -40,7 +40,7 @@ pub inline fn Objects.make_empty(edit self, address: Address, tag: u8, field_cou
 pub inline fn Objects.make(edit self, address: Address, tag: u8, fields: [Value]) -> Value {
   object = @add_header(address, tag, fields.size)
   for index, value in fields {
-    @space.set_field(address, index, value)
+    @space.add_field(address, index, value)
     @retain(value, address)
   }
 

@@ -4,7 +4,10 @@
 // Freeing a block only puts it on a list, since a program that frees an object will usually soon
 // want another of that size. Neighbors are merged by a sweep.
 
+part proofs/space
+
 import sorted { SortedMap }
+import ./graph { Graph, address_count, for_each_address, nils, no_header }
 import ./layout { Address, Header, Value, max_words }
 
 // A free block of up to this many words is on a list of blocks of just its size.
@@ -38,9 +41,49 @@ pub type Space {
 
   // The other free blocks, by `block_key`. A SortedSet would do, but it has no claims.
   large_blocks: SortedMap<u64, ()> = SortedMap.new(),
+
+  // For proofs: the objects, the size of the object or the listed free block that starts at each
+  // address, and the blocks on each small list, oldest first.
+  pub readonly graph: ProofOnly<Graph> = proof_only(Graph.empty()),
+  blocks: ProofOnly<List<Int>> = proof_only(for_each_address(0)),
+  lists: ProofOnly<List<List<Address>>> = proof_only(no_lists()),
+}
+  // No word is in two of an object, a free block and the run.
+  claim @run_start <= @run_end <= @words.size <= @capacity
+  claim objects_are_blocks(@graph.sizes, @blocks) and are_apart(@blocks, @words.size)
+  claim is_clear(@blocks, @run_start, @run_end)
+
+  // The words hold what the graph says.
+  claim @graph.is_consistent()
+  claim has_headers(@words, @graph)
+  claim has_fields(@words, @graph.fields)
+  claim @used == @graph.sizes.sum()
+
+  // Only free blocks are listed.
+  claim lists_are_free(@lists, @graph.sizes, @blocks)
+  claim lists_are_linked(@lists, @words)
+  claim lists_start_at(@lists, @small_blocks)
+  claim @large_blocks.is_valid()
+  claim large_blocks_are_free(@large_blocks, @graph.sizes, @blocks)
+
+// Whether these words are the caller's to use, as they're in no object, free block or run.
+pub spec fn Space.is_unclaimed(self, address: Int, size: Int) -> Bool {
+  size >= 1
+    and 0 <= address
+    and address + size <= @words.size
+    and is_clear(@blocks, address, address + size)
+    and (address + size <= @run_start or @run_end <= address or @run_start == @run_end)
 }
 
-pub fn Space.new(capacity: Address) -> Space { Space { capacity } }
+pub spec fn Space.has_small_block(self, size: Int) -> Bool {
+  1 <= size <= max_small_size and @lists[size].size > 0
+}
+
+pub fn Space.new(capacity: Address) -> Space {
+  claim result.graph == Graph.empty() and result.capacity == capacity
+
+  Space { capacity }
+}
 
 pub fn Space.grow_to(edit self, capacity: Address) {
   require capacity >= @capacity
@@ -49,38 +92,93 @@ pub fn Space.grow_to(edit self, capacity: Address) {
 }
 
 // Reads any word as a header. It's only a valid one if an object starts there.
-pub inline fn Space.header(self, address: Address) -> Header { Header { bits: @words[address] } }
+pub inline fn Space.header(self, address: Address) -> Header {
+  claim if @graph.headers[address].is_valid { result.parts() == @graph.headers[address] }
+  claim if @graph.sizes[address] == 0 { not result.parts().is_valid }
+
+  Header { bits: @words[address] }
+}
 
 pub inline fn Space.set_header(edit self, address: Address, header: Header) {
+  proved require header.parts().is_valid and @graph.sizes[address] == header.parts().field_count + 1
+  claim @graph == (old @graph).with_header(address, header.parts())
+
   @words[address] = header.bits
+  @graph = proof_only(@graph.with_header(address, header.parts()))
 }
 
 pub inline fn Space.field(self, address: Address, index: Size) -> Value {
-  Value { bits: @words[address + 1 + index] }
+  proved require index < @graph.fields[address].size
+  claim result == @graph.fields[address][index]
+
+  Value.from_bits(@words[address + 1 + index])
 }
 
 pub inline fn Space.set_field(edit self, address: Address, index: Size, value: Value) {
+  proved require index < @graph.fields[address].size
+  spec fields = (old @graph).fields[address].with_item_at(index, value)
+  claim @graph == (old @graph).with_fields(address, fields)
+
+  proof layout.no_value_is_a_header(value)
   @words[address + 1 + index] = value.bits
+  @graph = proof_only(@graph.with_fields(address, fields))
+}
+
+// Gives a new object its next field.
+pub inline fn Space.add_field(edit self, address: Address, index: Size, value: Value) {
+  proved require index == @graph.fields[address].size and index + 1 < @graph.sizes[address]
+  spec fields = (old @graph).fields[address] + [value]
+  claim @graph == (old @graph).with_fields(address, fields)
+
+  proof layout.no_value_is_a_header(value)
+  @words[address + 1 + index] = value.bits
+  @graph = proof_only(@graph.with_fields(address, fields))
 }
 
 // Gives a new object all of its fields at once.
 pub inline fn Space.fill_with_nil(edit self, address: Address, field_count: Size) {
+  proved require @graph.sizes[address] == field_count + 1
+  claim @graph == (old @graph).with_fields(address, nils(field_count))
+
+  proof layout.no_value_is_a_header(Value.nil())
   @words[address + 1..address + 1 + field_count].fill(Value.nil().bits)
+  @graph = proof_only(@graph.with_fields(address, nils(field_count)))
 }
 
 // An object that's about to be freed needs no header, so a batch can keep a note in its place.
-pub inline fn Space.set_note(edit self, address: Address, note: u64) { @words[address] = note }
+pub inline fn Space.set_note(edit self, address: Address, note: u64) {
+  proved require @graph.sizes[address] > 0
+  claim @graph == (old @graph).with_note(address, note)
 
-pub inline fn Space.note(self, address: Address) -> u64 { @words[address] }
+  @words[address] = note
+  @graph = proof_only(@graph.with_note(address, note))
+}
+
+pub inline fn Space.note(self, address: Address) -> u64 {
+  proved require @graph.sizes[address] > 0 and not @graph.headers[address].is_valid
+  claim result == @graph.notes[address]
+
+  @words[address]
+}
 
 // Starts an object in a block from `allocate`. The caller has to write all of its fields.
 pub inline fn Space.add_object(edit self, address: Address, size: Size, header: Header) {
+  proved require @is_unclaimed(address, size)
+  proved require header.parts().is_valid and size == header.parts().field_count + 1
+  claim (old @graph).sizes[address] == 0
+  claim @graph == (old @graph).with_object(address, header.parts())
+
   @words[address] = header.bits
   @used += size
+  @graph = proof_only(@graph.with_object(address, header.parts()))
+  @blocks = proof_only(@blocks.with_item_at(address, size))
 }
 
 // Finds room for an object.
 pub inline fn Space.allocate(edit self, size: BlockSize) -> Address? {
+  claim @graph == old @graph
+  claim if result is some(address) { @is_unclaimed(address, size) }
+
   if @can_reuse(size) { return @reuse(size) }
 
   if size > @run_end - @run_start and not @start_run(size) { return none }
@@ -92,25 +190,41 @@ pub inline fn Space.allocate(edit self, size: BlockSize) -> Address? {
 // Whether there's a small block of just this size. The end of a list is past the end of the heap,
 // so one test also shows that the block can be written.
 pub inline fn Space.can_reuse(self, size: BlockSize) -> Bool {
+  claim result == @has_small_block(size)
+
   size <= max_small_size and linked_address(@small_blocks[size]) + size <= @words.size
 }
 
 // The quick part of `allocate`, for when there's a small block of this size.
 pub inline fn Space.reuse(edit self, size: BlockSize) -> Address {
+  proved require @has_small_block(size)
+  claim @graph == old @graph and @is_unclaimed(result, size)
+
   address = linked_address(@small_blocks[size])
   @small_blocks[size] = @words[address]
+  @blocks = proof_only(@blocks.with_item_at(address, 0))
+  @lists = proof_only(@lists.with_item_at(size, @lists[size][..@lists[size].size - 1]))
   address
 }
 
 // Takes back an object's words.
 pub inline fn Space.free(edit self, address: Address, size: Size) {
+  proved require size > 0 and @graph.sizes[address] == size
+  claim @graph == (old @graph).without(address)
+
   @erase_object(address, size)
   @add_block(address, size)
 }
 
 inline fn Space.erase_object(edit self, address: Address, size: Size) {
+  proved require size > 0 and @graph.sizes[address] == size
+  claim @graph == (old @graph).without(address) and @is_unclaimed(address, size)
+  claim @blocks == (old @blocks).with_item_at(address, 0) and @words.size == old @words.size
+
   @words[address] = 0
   @used -= size
+  @graph = proof_only(@graph.without(address))
+  @blocks = proof_only(@blocks.with_item_at(address, 0))
 }
 
 // Whether the free blocks that could each hold `size` words add up to `total` words or more. It
@@ -137,12 +251,35 @@ pub fn Space.has_room(self, size: Address, total: Size) -> Bool {
 // Unmarks every object. If `frees_unmarked`, it frees those that had no mark, and returns how many
 // went. All the free words between two objects become one block.
 pub fn Space.sweep(edit self, frees_unmarked: Bool) -> Int {
+  proved require @graph.has_no_notes()
+  claim every a in 0..address_count { @graph.is_swept_at(old @graph, a, frees_unmarked) }
+
   (@run_start, @run_end) = (0, 0)
   @small_blocks.fill(end_of_list)
   @large_blocks.clear()
+  @blocks = proof_only(@graph.sizes)
+  @lists = proof_only(no_lists())
 
   var address = 0, gap_start = 0, freed = 0
   while address < @words.size {
+    invariant 0 <= gap_start <= address <= @words.size and @run_start == 0 and @run_end == 0
+    invariant every a in 0..address_count {
+      if a < address { @graph.is_swept_at(old @graph, a, frees_unmarked) }
+    }
+
+    invariant every a in 0..address_count {
+      if a >= address {
+        @graph.sizes[a] == (old @graph).sizes[a]
+          and @graph.headers[a] == (old @graph).headers[a]
+          and @graph.fields[a] == (old @graph).fields[a]
+          and @blocks[a] == @graph.sizes[a]
+      }
+    }
+
+    invariant every a in 0..address_count {
+      a >= address or @blocks[a] == 0 or a + @blocks[a] <= gap_start
+    }
+
     header = @header(address)
     if not header.is_valid() {
       address += 1
@@ -163,16 +300,29 @@ pub fn Space.sweep(edit self, frees_unmarked: Bool) -> Int {
     address += size
   }
 
+  proof nothing_past_the_end(@graph, @blocks, @words.size)
+  prove every a in 0..address_count { @graph.is_swept_at(old @graph, a, frees_unmarked) } by {
+    cases a < address
+  }
+
   @words.truncate(gap_start)
   freed
 }
 
 // Merges neighboring free blocks. It visits every object, but follows no references.
-pub fn Space.merge(edit self) { _ = @sweep(frees_unmarked: false) }
+pub fn Space.merge(edit self) {
+  proved require @graph.has_no_notes()
+  claim every a in 0..address_count { @graph.is_swept_at(old @graph, a, false) }
+
+  _ = @sweep(frees_unmarked: false)
+}
 
 // Replaces the run with one of at least `size` words, and returns false if there's none. Splitting
 // a small block comes last, since it leaves scraps that few objects fit.
 fn Space.start_run(edit self, size: BlockSize) -> Bool {
+  claim @graph == old @graph
+  claim if result { @run_end - @run_start >= size }
+
   @end_run()
   if size > @capacity { return false }
 
@@ -180,13 +330,12 @@ fn Space.start_run(edit self, size: BlockSize) -> Bool {
     key = entry.key
     _ = @large_blocks.remove(key)
     (@run_start, @run_end) = (address_in(key), address_in(key) + size_in(key))
+    @blocks = proof_only(@blocks.with_item_at(address_in(key), 0))
     return true
   }
 
   if size <= @capacity - @words.size {
-    @run_start = @words.size
-    @run_end = min(@run_start + max(size, fresh_run_size), @capacity)
-    @words.grow_to(@run_end, 0)
+    @start_fresh_run(size)
     return true
   }
 
@@ -201,33 +350,61 @@ fn Space.start_run(edit self, size: BlockSize) -> Bool {
   false
 }
 
+inline fn Space.start_fresh_run(edit self, size: BlockSize) {
+  proved require size <= @capacity - @words.size
+  claim @graph == old @graph and @run_end - @run_start >= size
+
+  proof nothing_past_the_end(@graph, @blocks, @words.size)
+
+  proof layout.no_value_is_a_header(Value.nil())
+  @run_start = @words.size
+  @run_end = min(@run_start + max(size, fresh_run_size), @capacity)
+  @words.grow_to(@run_end, 0)
+}
+
 // Gives back what's left of the run. If that borders on fresh memory it rejoins it, so that objects
 // which are made one after another have no gaps between them.
 fn Space.end_run(edit self) {
-  if @run_end == @words.size {
-    @words.truncate(@run_start)
-  } else if @run_start < @run_end {
-    @add_block(@run_start, @run_end - @run_start)
-  }
+  claim @graph == old @graph and @run_start == 0 and @run_end == 0
 
+  (start, end) = (@run_start, @run_end)
   (@run_start, @run_end) = (0, 0)
+  if end == @words.size {
+    @words.truncate(start)
+  } else if start < end {
+    @add_block(start, end - start)
+  }
 }
 
 inline fn Space.add_block(edit self, address: Address, size: Size) {
+  proved require @is_unclaimed(address, size)
+  claim @graph == old @graph and @words.size == old @words.size
+  claim @blocks == (old @blocks).with_item_at(address, size)
+
   if size <= max_small_size {
     @words[address] = @small_blocks[size]
     @small_blocks[size] = u64(address) << 32
+    @blocks = proof_only(@blocks.with_item_at(address, size))
+    @lists = proof_only(@lists.with_item_at(size, @lists[size] + [address]))
   } else {
     @add_large_block(address, size)
   }
 }
 
 fn Space.add_large_block(edit self, address: Address, size: Size) {
+  proved require @is_unclaimed(address, size) and size > max_small_size
+  claim @blocks == (old @blocks).with_item_at(address, size)
+
   _ = @large_blocks.put(block_key(size, address), ())
+  @blocks = proof_only(@blocks.with_item_at(address, size))
 }
 
 // Sorts blocks by size, and then by address. One word is quicker to compare than a pair.
-fn block_key(size: Address, address: Address) -> u64 { (u64(size) << 32) | u64(address) }
+fn block_key(size: Address, address: Address) -> u64 {
+  claim size_in(result) == size and address_in(result) == address
+
+  (u64(size) << 32) | u64(address)
+}
 
 fn size_in(key: u64) -> Size { Int(key >> 32) }
 
