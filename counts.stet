@@ -353,3 +353,51 @@ pub proof fn remove_header(
   prove counts_are_exact(headers.with_item_at(address, no_header()), fields, pending)
   prove holders_are_flagged(headers.with_item_at(address, no_header()), fields)
 }
+
+pub proof fn drop_uncounted(headers: [Parts], fields: [List<Value>], pending: [Value]) {
+  require is_sound(headers, fields, pending)
+  require every value in pending { not is_counted(headers, value) }
+  require every a in 0..headers.size { headers[a].count <= stuck_count }
+
+  claim is_sound(headers, fields, [])
+
+  prove every a in 0..headers.size { headers[a].count == stuck_count or pointers(pending, a) == 0 }
+
+  recount(headers, headers, fields, pending, [])
+}
+
+pub proof fn release_first(headers: [Parts], fields: [List<Value>], pending: [Value]) {
+  require is_sound(headers, fields, pending), pending.size > 0, headers.size == address_count
+  require every a in 0..headers.size { headers[a].count <= stuck_count }
+
+  spec value = pending[0]
+  spec header = headers[value.address()]
+  spec lowered = headers.with_item_at(value.address(), Parts { ..header, count: header.count - 1 })
+
+  claim not dangles(headers, value)
+  claim is_sound(if is_counted(headers, value) { lowered } else { headers }, fields, pending[1..])
+
+  prove pending == [value] + pending[1..]
+  prove every a in 0..headers.size {
+    pointers(pending, a) == pointers(pending[1..], a) + Int(points_at(value, a))
+  }
+
+  if is_counted(headers, value) {
+    recount(headers, lowered, fields, pending, pending[1..])
+  } else {
+    recount(headers, headers, fields, pending, pending[1..])
+  }
+}
+
+pub proof fn last_entry_is_parked(headers: [Parts], table: [u32], at: Int) {
+  require 0 <= at < table.size,
+    table_is_exact(headers, table[..at + 1]),
+    headers.size == address_count
+
+  claim headers[table[at]].is_parked
+  claim every a in 0..headers.size {
+    table[..at].count(entry => entry == a) == Int(headers[a].is_parked and a != table[at])
+  }
+
+  prove table[..at + 1] == table[..at] + [table[at]]
+}

@@ -85,7 +85,7 @@ pub spec fn Graph.is_consistent(self) -> Bool {
     0 <= @sizes[a] <= max_words - a
       and @fields[a].size <= max(@sizes[a] - 1, 0)
       and (header == no_header() or (header.is_valid and @sizes[a] == header.field_count + 1))
-      and header.field_count >= 0
+      and 0 <= header.field_count <= max_words
       and 0 <= header.count <= stuck_count
   }
 }
@@ -114,4 +114,22 @@ pub spec fn nils(count: Size) -> List<Value> {
   claim result.size == count and every value in result { value == Value.nil() }
 
   range_list(0, count).map(_ => Value.nil())
+}
+
+// Every object has a header, and all of its fields.
+pub spec fn Graph.is_whole(self) -> Bool {
+  every a in 0..address_count {
+    @sizes[a] == 0 or (@headers[a].is_valid and @fields[a].size == @headers[a].field_count)
+  }
+}
+
+// Each object that's here was there before, with the same fields.
+pub spec fn Graph.is_part_of(self, before: Graph) -> Bool {
+  every a in 0..address_count {
+    if @headers[a].is_valid {
+      before.headers[a].is_valid
+        and @headers[a].name == before.headers[a].name
+        and @fields[a] == before.fields[a]
+    }
+  }
 }
