@@ -123,13 +123,16 @@ pub spec fn Graph.is_whole(self) -> Bool {
   }
 }
 
-// Each object that's here was there before, with the same fields.
+// Both have the same object at this address, with the same fields.
+pub spec fn Graph.has_same_object(self, other: Graph, a: Int) -> Bool {
+  require 0 <= a < address_count
+
+  @headers[a].is_valid
+    and other.headers[a].is_valid
+    and @headers[a].name == other.headers[a].name
+    and @fields[a] == other.fields[a]
+}
+
 pub spec fn Graph.is_part_of(self, before: Graph) -> Bool {
-  every a in 0..address_count {
-    if @headers[a].is_valid {
-      before.headers[a].is_valid
-        and @headers[a].name == before.headers[a].name
-        and @fields[a] == before.fields[a]
-    }
-  }
+  every a in 0..address_count { not @headers[a].is_valid or @has_same_object(before, a) }
 }

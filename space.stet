@@ -75,6 +75,12 @@ pub spec fn Space.is_unclaimed(self, address: Int, size: Int) -> Bool {
     and (address + size <= @run_start or @run_end <= address or @run_start == @run_end)
 }
 
+pub proof fn objects_are_inside(space: Space) {
+  claim every a in space.words.size..address_count { not space.graph.headers[a].is_valid }
+
+  nothing_past_the_end(space.graph, space.blocks, space.words.size)
+}
+
 pub spec fn Space.has_small_block(self, size: Int) -> Bool {
   1 <= size <= max_small_size and @lists[size].size > 0
 }
