@@ -7,8 +7,11 @@
 
 pub module
 
-import ./layout { Address }
+import ./counts { is_live, references }
+import ./graph { Graph, nils }
+import ./layout { Address, stuck_count }
 import ./objects { Objects }
+import ./routes { is_left_from, is_reachable, keeps_reachable }
 import ./stack { Stack }
 
 pub type Value = layout.Value
@@ -64,8 +67,38 @@ pub type Heap {
   traces: Int = 0,
   freed_by_traces: Int = 0,
 }
+  // No field points at a freed object, and every count that isn't stuck is exact.
+  claim @objects.is_valid()
+
+  // An object that a local can reach is never freed, and keeps its fields. `set_field` frees
+  // nothing, and has its own claims.
+  claim every pub method except [set_field] {
+    keeps_reachable(@graph(), (old self).graph(), (old @locals).values())
+  }
+
   // Apart from `collect`, only making an object can start a full trace.
   claim every pub method except [collect, push_new, pack] { Objects.full_trace never called }
+
+spec fn Heap.graph(self) -> Graph { @objects.graph() }
+
+spec fn Heap.fields_of(self, object: Value) -> [Value] { @graph().fields[object.address()] }
+
+// The new object has these fields, and took the place of none that was reachable.
+spec fn Heap.has_made(self, before: Heap, object: Value, fields: [Value]) -> Bool {
+  is_live(@graph().headers, object)
+    and @fields_of(object) == fields
+    and not is_reachable(before.graph(), before.locals.values(), object.address())
+}
+
+// Objects may have been freed, but none that a local holds, and the stack is as it was.
+spec fn Heap.is_left_from(self, before: Heap) -> Bool {
+  identical(@locals, before.locals) and is_left_from(@graph(), before.graph(), @locals.values())
+}
+
+// Nothing that a local could reach has gone or changed, and nor has the stack.
+spec fn Heap.keeps(self, before: Heap) -> Bool {
+  identical(@locals, before.locals) and keeps_reachable(@graph(), before.graph(), @locals.values())
+}
 
 pub fn Heap.new(options: Options = Options {}) -> Heap {
   objects = Objects.new(min(options.initial_words, options.max_words))
@@ -129,6 +162,11 @@ spec fn only_locals_differ(a: Heap, b: Heap) -> Bool {
 pub inline fn Heap.push_new(edit self, tag: u8, field_count: Size) -> ignorable Value
     fails OutOfMemory {
   claim before Objects.full_trace { last Heap.batch_makes_room returned false }
+  claim if succeeds {
+    @has_made(old self, result, nils(field_count)) and result.tag() == tag
+  }
+
+  claim @locals.values() == (old @locals).values() + if succeeds { [result] } else { [] }
 
   object = @make_empty(tag, field_count)
   @locals.push(object)
@@ -141,6 +179,13 @@ pub inline fn Heap.pack(edit self, tag: u8, field_count: Size) -> ignorable Valu
     fails OutOfMemory {
   require field_count <= @stack_size()
   claim before Objects.full_trace { last Heap.batch_makes_room returned false }
+  spec locals = (old @locals).values()
+  spec kept = locals.size - field_count
+  claim if succeeds {
+    @has_made(old self, result, locals[kept..]) and result.tag() == tag
+  }
+
+  claim @locals.values() == if succeeds { locals[..kept] + [result] } else { locals }
 
   first_slot = @locals.size - field_count
   object = @make(tag, first_slot)
@@ -150,24 +195,44 @@ pub inline fn Heap.pack(edit self, tag: u8, field_count: Size) -> ignorable Valu
 
 // Whether the value refers to an object that hasn't been freed. It can be fooled if that address
 // has gone to an object with the same tag, made a multiple of 65,536 objects later.
-pub fn Heap.has(self, value: Value) -> Bool { @objects.has(value) }
+pub fn Heap.has(self, value: Value) -> Bool {
+  claim result == is_live(@graph().headers, value)
+
+  @objects.has(value)
+}
 
 // This and the next three panic if they're given anything but a live object as `object`, a freed
 // one as `value`, or an index that the object doesn't have.
 pub inline fn Heap.field_count(self, object: Value) -> Size {
+  claim @has(object) and result == @fields_of(object).size
+
   @objects.checked_header(object).field_count()
 }
 
 pub inline fn Heap.field(self, object: Value, index: Size) -> Value {
+  claim @has(object) and @fields_of(object).get(index) == result
+
   @objects.field(object, index)
 }
 
 pub inline fn Heap.set_field(edit self, object: Value, index: Size, value: Value) {
+  spec fields = (old self).fields_of(object)
+  claim index < fields.size
+    and @graph().fields
+      == (old self).graph().fields.with_item_at(object.address(), fields.with_item_at(index, value))
+  claim counts.same_objects(@graph().headers, (old self).graph().headers)
+    and identical(@locals, old @locals)
+
   @objects.set_field(object, index, value)
 }
 
 // The number of fields that point at the object, or none if its count is stuck.
-pub fn Heap.count(self, object: Value) -> Size? { @objects.count(object) }
+pub fn Heap.count(self, object: Value) -> Size? {
+  claim if result is some(count) { count == references(@graph().fields, object.address()) }
+  claim (result is none) == (@graph().headers[object.address()].count == stuck_count)
+
+  @objects.count(object)
+}
 
 pub fn Heap.stats(self) -> Stats {
   Stats {
@@ -184,6 +249,9 @@ pub fn Heap.stats(self) -> Stats {
 // Runs a batch now. It frees every object that no local holds and whose count is zero, and then
 // those that only they pointed at. Dead cycles and objects with stuck counts are left.
 pub fn Heap.clear_table(edit self) {
+  claim @objects.frees_all_at_zero(@locals.values())
+  claim @is_left_from(old self)
+
   @freed_by_batches += @objects.clear_table(@locals.values())
   @batches += 1
   @schedule_batch()
@@ -192,6 +260,9 @@ pub fn Heap.clear_table(edit self) {
 // Runs a full trace now. It frees every object that the locals can't reach, and unsticks each count
 // that fewer than seven fields are left to account for.
 pub fn Heap.collect(edit self) {
+  claim @objects.is_traced_from((old self).graph(), @locals.values())
+  claim @is_left_from(old self)
+
   @freed_by_traces += @objects.full_trace(@locals.values())
   @traces += 1
   @schedule_batch()
@@ -204,6 +275,11 @@ fn Heap.schedule_batch(edit self) {
 // Most objects take a block that the last batch freed. Only that case is inlined into the caller.
 // The other makes the whole object in a call, so that this one has no tests to repeat after it.
 inline fn Heap.make_empty(edit self, tag: u8, field_count: Size) -> Value fails OutOfMemory {
+  claim @keeps(old self)
+  claim if succeeds {
+    @has_made(old self, result, nils(field_count)) and result.tag() == tag
+  }
+
   if @can_reuse(field_count + 1) {
     address = @objects.space.reuse(field_count + 1)
     return @objects.make_empty(address, tag, field_count)
@@ -214,6 +290,12 @@ inline fn Heap.make_empty(edit self, tag: u8, field_count: Size) -> Value fails 
 
 // The same, for an object whose fields are the locals from `first_slot` up.
 inline fn Heap.make(edit self, tag: u8, first_slot: Size) -> Value fails OutOfMemory {
+  proved require first_slot <= @locals.size
+  claim @keeps(old self)
+  claim if succeeds {
+    @has_made(old self, result, @locals.values()[first_slot..]) and result.tag() == tag
+  }
+
   size = @locals.size - first_slot + 1
   if @can_reuse(size) {
     address = @objects.space.reuse(size)
@@ -229,17 +311,31 @@ inline fn Heap.can_reuse(self, size: Int) -> Bool {
 }
 
 fn Heap.allocate_empty(edit self, tag: u8, field_count: Size) -> Value fails OutOfMemory {
+  claim @keeps(old self)
+  claim if succeeds {
+    @has_made(old self, result, nils(field_count)) and result.tag() == tag
+  }
+
   address = @allocate(field_count + 1)
   @objects.make_empty(address, tag, field_count)
 }
 
 fn Heap.allocate_packed(edit self, tag: u8, first_slot: Size) -> Value fails OutOfMemory {
+  proved require first_slot <= @locals.size
+  claim @keeps(old self)
+  claim if succeeds {
+    @has_made(old self, result, @locals.values()[first_slot..]) and result.tag() == tag
+  }
+
   address = @allocate(@locals.size - first_slot + 1)
   @objects.make(address, tag, @locals.values()[first_slot..])
 }
 
 // Finds a block for a new object. Nothing else frees objects without being asked to.
 inline fn Heap.allocate(edit self, size: Int) -> Address fails OutOfMemory {
+  claim @is_left_from(old self) and @keeps(old self)
+  claim if succeeds { @objects.space.is_unclaimed(result, size) }
+
   @objects.finish_release()
   if @objects.parked_count() >= @table_limit { @clear_table() }
   @objects.space.allocate(size) else @allocate_when_full(size)
@@ -247,6 +343,9 @@ inline fn Heap.allocate(edit self, size: Int) -> Address fails OutOfMemory {
 
 // Tries the cheapest remedy first: a batch, then a full trace, and then a larger heap.
 fn Heap.allocate_when_full(edit self, size: Int) -> Address fails OutOfMemory {
+  claim @is_left_from(old self)
+  claim if succeeds { @objects.space.is_unclaimed(result, size) }
+
   if size > @options.max_words { fail @out_of_memory(size) }
 
   // Each of these calls scans the stack, so a small heap under a deep stack would be slow.
@@ -268,6 +367,7 @@ fn Heap.allocate_when_full(edit self, size: Int) -> Address fails OutOfMemory {
 // Clears the table, and returns whether that recovered enough to do without a full trace.
 fn Heap.batch_makes_room(edit self, size: Size) -> Bool {
   claim Heap.clear_table returned _
+  claim @is_left_from(old self)
 
   @clear_table()
   edit space = @objects.space

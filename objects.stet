@@ -45,6 +45,8 @@ pub spec fn Objects.is_valid(self) -> Bool { are_valid(@graph(), @table, @overwr
 spec fn are_valid(graph: Graph, table: [u32], overwritten: Value) -> Bool {
   opaque
 
+  claim if result { is_closed(graph.headers, graph.fields) }
+
   graph.is_whole()
     and has_no_marks(graph.headers)
     and is_sound(graph.headers, graph.fields, [overwritten])
@@ -62,6 +64,7 @@ pub fn Objects.new(capacity: Address) -> Objects {
 pub inline fn Objects.make_empty(edit self, address: Address, tag: u8, field_count: Size) -> Value {
   proved require @is_valid() and @space.is_unclaimed(address, field_count + 1)
   claim @is_valid() and has_gained(@graph(), (old self).graph(), result, nils(field_count))
+  claim result.tag() == tag
 
   object = @add_header(address, tag, field_count)
   proof counts.add_nils(@graph().headers, @graph().fields, @overwritten, address, field_count)
@@ -73,6 +76,7 @@ pub inline fn Objects.make_empty(edit self, address: Address, tag: u8, field_cou
 pub inline fn Objects.make(edit self, address: Address, tag: u8, fields: [Value]) -> Value {
   proved require @is_valid() and @space.is_unclaimed(address, fields.size + 1)
   claim @is_valid() and has_gained(@graph(), (old self).graph(), result, fields)
+  claim result.tag() == tag
 
   object = @add_header(address, tag, fields.size)
   spec empty = @graph()
@@ -94,7 +98,8 @@ pub inline fn Objects.make(edit self, address: Address, tag: u8, fields: [Value]
 inline fn Objects.add_header(edit self, address: Address, tag: u8, field_count: Size) -> Value {
   spec before = (old self).graph()
   proved require @is_valid() and @space.is_unclaimed(address, field_count + 1)
-  claim result.is_object() and result.address() == address and before.sizes[address] == 0
+  claim result.tag() == tag and result.is_object() and result.address() == address
+  claim before.sizes[address] == 0
   claim @graph() == before.with_object(address, Parts.new(result.name(), field_count))
   claim is_sound(@graph().headers, @graph().fields, [@overwritten])
     and table_is_exact(@graph().headers, @table)

@@ -45,6 +45,12 @@ pub spec fn is_left_from(graph: Graph, before: Graph, locals: [Value]) -> Bool {
 
 // The graph has one more object, with these fields, at an address that had none.
 pub spec fn has_gained(graph: Graph, before: Graph, object: Value, fields: [Value]) -> Bool {
+  opaque
+
+  claim if result {
+    is_live(graph.headers, object) and graph.fields[object.address()] == fields
+  }
+
   is_live(graph.headers, object)
     and not before.headers[object.address()].is_valid
     and graph.fields[object.address()] == fields
@@ -86,6 +92,8 @@ pub proof fn field_is_reachable(graph: Graph, locals: [Value], holder: Int, inde
 pub proof fn reachable_are_left(graph: Graph, before: Graph, locals: [Value]) {
   require is_left_from(graph, before, locals), is_closed(graph.headers, graph.fields)
 
+  about keeps_reachable(graph, before, locals)
+
   claim keeps_reachable(graph, before, locals)
 
   prove every route: Route {
@@ -117,6 +125,8 @@ pub proof fn gaining_keeps_reachable(
   fields: [Value],
 ) {
   require keeps_reachable(middle, before, locals), has_gained(graph, middle, object, fields)
+
+  about keeps_reachable(middle, before, locals), has_gained(graph, middle, object, fields)
 
   claim keeps_reachable(graph, before, locals)
   claim not is_reachable(before, locals, object.address())

@@ -259,6 +259,7 @@ pub fn Space.has_room(self, size: Address, total: Size) -> Bool {
 pub fn Space.sweep(edit self, frees_unmarked: Bool) -> Int {
   proved require @graph.has_no_notes()
   claim every a in 0..address_count { @graph.is_swept_at(old @graph, a, frees_unmarked) }
+  claim @graph.notes == (old @graph).notes
 
   (@run_start, @run_end) = (0, 0)
   @small_blocks.fill(end_of_list)
@@ -269,6 +270,7 @@ pub fn Space.sweep(edit self, frees_unmarked: Bool) -> Int {
   var address = 0, gap_start = 0, freed = 0
   while address < @words.size {
     invariant 0 <= gap_start <= address <= @words.size and @run_start == 0 and @run_end == 0
+    invariant @graph.notes == (old @graph).notes
     invariant every a in 0..address_count {
       if a < address { @graph.is_swept_at(old @graph, a, frees_unmarked) }
     }
@@ -318,9 +320,12 @@ pub fn Space.sweep(edit self, frees_unmarked: Bool) -> Int {
 // Merges neighboring free blocks. It visits every object, but follows no references.
 pub fn Space.merge(edit self) {
   proved require @graph.has_no_notes()
-  claim every a in 0..address_count { @graph.is_swept_at(old @graph, a, false) }
+  proved require every a in 0..address_count { not @graph.headers[a].is_marked }
+  claim @graph == old @graph
 
   _ = @sweep(frees_unmarked: false)
+  prove @graph.sizes == (old @graph).sizes and @graph.headers == (old @graph).headers
+  prove @graph.fields == (old @graph).fields
 }
 
 // Replaces the run with one of at least `size` words, and returns false if there's none. Splitting
