@@ -12,6 +12,7 @@ import ./graph { Graph, nils }
 import ./layout { Address, stuck_count }
 import ./objects { Objects }
 import ./routes { is_left_from, is_reachable, keeps_reachable }
+import ./space { room_is_unused }
 import ./stack { Stack }
 
 pub type Value = layout.Value
@@ -70,6 +71,10 @@ pub type Heap {
   // No field points at a freed object, and every count that isn't stuck is exact.
   claim @objects.is_valid()
 
+  // The heap is never larger than it was allowed to be.
+  claim @objects.space.capacity <= @options.max_words
+  claim every pub method { @options == old @options }
+
   // An object that a local can reach is never freed, and keeps its fields. `set_field` frees
   // nothing, and has its own claims.
   claim every pub method except [set_field] {
@@ -101,6 +106,8 @@ spec fn Heap.keeps(self, before: Heap) -> Bool {
 }
 
 pub fn Heap.new(options: Options = Options {}) -> Heap {
+  claim result.options == options and result.graph() == Graph.empty() and result.stack_size() == 0
+
   objects = Objects.new(min(options.initial_words, options.max_words))
   Heap { options, objects, table_limit: options.batch_size }
 }
@@ -162,6 +169,10 @@ spec fn only_locals_differ(a: Heap, b: Heap) -> Bool {
 pub inline fn Heap.push_new(edit self, tag: u8, field_count: Size) -> ignorable Value
     fails OutOfMemory {
   claim before Objects.full_trace { last Heap.batch_makes_room returned false }
+  claim before Objects.full_trace(objects, roots) {
+    recovered_too_little(objects, roots, field_count + 1, old @options.max_words)
+  }
+
   claim if succeeds {
     @has_made(old self, result, nils(field_count)) and result.tag() == tag
   }
@@ -179,6 +190,10 @@ pub inline fn Heap.pack(edit self, tag: u8, field_count: Size) -> ignorable Valu
     fails OutOfMemory {
   require field_count <= @stack_size()
   claim before Objects.full_trace { last Heap.batch_makes_room returned false }
+  claim before Objects.full_trace(objects, roots) {
+    recovered_too_little(objects, roots, field_count + 1, old @options.max_words)
+  }
+
   spec locals = (old @locals).values()
   spec kept = locals.size - field_count
   claim if succeeds {
@@ -235,6 +250,10 @@ pub fn Heap.count(self, object: Value) -> Size? {
 }
 
 pub fn Heap.stats(self) -> Stats {
+  claim result.used_words == @graph().sizes.sum()
+  claim 0 <= result.used_words <= result.capacity_words <= @options.max_words
+
+  proof room_is_unused(@objects.space, 1)
   Stats {
     objects: @objects.made - @freed_by_batches - @freed_by_traces,
     used_words: @objects.space.used,
@@ -367,9 +386,11 @@ fn Heap.allocate_when_full(edit self, size: Int) -> Address fails OutOfMemory {
 // Clears the table, and returns whether that recovered enough to do without a full trace.
 fn Heap.batch_makes_room(edit self, size: Size) -> Bool {
   claim Heap.clear_table returned _
+  claim result or recovered_too_little(@objects, @locals.values(), size, @options.max_words)
   claim @is_left_from(old self)
 
   @clear_table()
+  proof room_is_unused(@objects.space, size)
   edit space = @objects.space
   wanted = room_wanted(size, space.capacity, @options.max_words)
   if space.capacity - space.used < wanted { return false }
@@ -378,6 +399,15 @@ fn Heap.batch_makes_room(edit self, size: Size) -> Bool {
   // There are enough free words, but in pieces that are too small.
   space.merge()
   space.has_room(size, wanted)
+}
+
+// The table has been cleared, and there's still no gap that the object fits. Or the heap can grow,
+// and the gaps that it fits add up to less than a quarter of it.
+spec fn recovered_too_little(objects: Objects, locals: [Value], size: Int, max_words: Int) -> Bool {
+  capacity = objects.space.capacity
+  room = objects.graph().room_for(size, capacity)
+  objects.frees_all_at_zero(locals)
+    and (room < size or (capacity < max_words and room < capacity / 4))
 }
 
 // How many words a batch has to leave free. A heap that can't grow settles for the one object,

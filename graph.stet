@@ -1,7 +1,7 @@
 // The heap as its claims see it: an object at each of some addresses, with a header and a list of
 // fields. None of this exists at run time. Space proves that the real words agree with it.
 
-import ./layout { Parts, Value, max_words, stuck_count }
+import ./layout { Address, Parts, Value, max_words, stuck_count }
 
 // Each list has an item for every address.
 pub spec data Graph {
@@ -135,4 +135,36 @@ pub spec fn Graph.has_same_object(self, other: Graph, a: Int) -> Bool {
 
 pub spec fn Graph.is_part_of(self, before: Graph) -> Bool {
   every a in 0..address_count { not @headers[a].is_valid or @has_same_object(before, a) }
+}
+
+// Where the last object that starts before this address ends, or zero if there's none.
+pub spec fn end_before(sizes: [Int], address: Int) -> Int {
+  require 0 <= address <= sizes.size
+
+  if address == 0 { return 0 }
+  if sizes[address - 1] > 0 {
+    address - 1 + sizes[address - 1]
+  } else {
+    end_before(sizes, address - 1)
+  }
+}
+
+// A gap only counts as room if the object fits in it.
+pub spec fn usable(gap: Int, size: Int) -> Int {
+  if gap >= size { gap } else { 0 }
+}
+
+// The words in the usable gaps in front of each object that starts before this address.
+pub spec fn room_before(sizes: [Int], size: Int, address: Int) -> Int {
+  require 0 <= address <= sizes.size
+
+  if address == 0 { return 0 }
+  last = address - 1
+  gap = if sizes[last] > 0 { last - end_before(sizes, last) } else { 0 }
+  room_before(sizes, size, last) + usable(gap, size)
+}
+
+// How many free words are in gaps that could each hold an object of this size.
+pub spec fn Graph.room_for(self, size: Int, capacity: Address) -> Int {
+  room_before(@sizes, size, capacity) + usable(capacity - end_before(@sizes, capacity), size)
 }

@@ -4,10 +4,12 @@
 // Freeing a block only puts it on a list, since a program that frees an object will usually soon
 // want another of that size. Neighbors are merged by a sweep.
 
-part proofs/space
+part proofs/space, proofs/room
 
-import sorted { SortedMap }
-import ./graph { Graph, address_count, for_each_address, nils, no_header }
+import sorted { Entry, SortedMap }
+import ./graph {
+  Graph, address_count, for_each_address, nils, no_header, end_before, room_before, usable,
+}
 import ./layout { Address, Header, Value, max_words }
 
 // A free block of up to this many words is on a list of blocks of just its size.
@@ -236,16 +238,33 @@ inline fn Space.erase_object(edit self, address: Address, size: Size) {
 // Whether the free blocks that could each hold `size` words add up to `total` words or more. It
 // leaves out the current run, which is empty after a sweep or an `allocate` that found no room.
 pub fn Space.has_room(self, size: Address, total: Size) -> Bool {
+  claim result == (@listed_room(size) >= total)
+
   fresh = @capacity - @words.size
   var found = if fresh >= size { fresh } else { 0 }
+  proof large_room_is_from(@large_blocks, size)
   for entry in @large_blocks.iter().at_least(block_key(size, 0)) {
+    invariant _rest.is_valid() and not _rest.is_reversed()
+    invariant found + _rest.entries().sum(each => size_in(each.key)) + small_room(@lists, size)
+      == @listed_room(size)
+
     if found >= total { return true }
     found += size_in(entry.key)
   }
 
-  for block_size in size..=max_small_size {
+  for block_size in size..max_small_size + 1 {
+    invariant found <= @listed_room(size) - small_room(@lists, block_size)
+    invariant found >= total or found == @listed_room(size) - small_room(@lists, block_size)
+
     var link = @small_blocks[block_size]
+    spec var left = @lists[block_size].size
+    spec later = small_room(@lists, block_size + 1)
     while found < total and link != end_of_list {
+      invariant 0 <= left <= @lists[block_size].size and link == link_to(@lists[block_size], left)
+      invariant found <= @listed_room(size) - later - block_size * left
+      invariant found >= total or found == @listed_room(size) - later - block_size * left
+
+      spec left -= 1
       found += block_size
       link = @words[linked_address(link)]
     }
@@ -260,17 +279,25 @@ pub fn Space.sweep(edit self, frees_unmarked: Bool) -> Int {
   proved require @graph.has_no_notes()
   claim every a in 0..address_count { @graph.is_swept_at(old @graph, a, frees_unmarked) }
   claim @graph.notes == (old @graph).notes
+  claim if not frees_unmarked { @lists_every_gap() }
 
   (@run_start, @run_end) = (0, 0)
   @small_blocks.fill(end_of_list)
   @large_blocks.clear()
   @blocks = proof_only(@graph.sizes)
   @lists = proof_only(no_lists())
+  prove every size: Size { small_room(@lists, size) == 0 } by { no_small_room(size) }
 
   var address = 0, gap_start = 0, freed = 0
   while address < @words.size {
     invariant 0 <= gap_start <= address <= @words.size and @run_start == 0 and @run_end == 0
     invariant @graph.notes == (old @graph).notes
+    invariant if not frees_unmarked {
+      @graph.sizes == (old @graph).sizes
+        and @lists_gaps_before(address)
+        and gap_start == end_before(@graph.sizes, address)
+    }
+
     invariant every a in 0..address_count {
       if a < address { @graph.is_swept_at(old @graph, a, frees_unmarked) }
     }
@@ -296,6 +323,7 @@ pub fn Space.sweep(edit self, frees_unmarked: Bool) -> Int {
 
     @words.prefetch(address + sweep_lookahead)
     size = header.size()
+    proof skip_object(@graph.sizes, @blocks, @words.size, address)
     if header.is_marked() or not frees_unmarked {
       @set_header(address, header.unmarked())
       if gap_start < address { @add_block(gap_start, address - gap_start) }
@@ -313,6 +341,13 @@ pub fn Space.sweep(edit self, frees_unmarked: Bool) -> Int {
     cases a < address
   }
 
+  prove every size: Size {
+    room_before(@graph.sizes, size, @capacity) == room_before(@graph.sizes, size, address)
+      and end_before(@graph.sizes, @capacity) == end_before(@graph.sizes, address)
+  } by {
+    skip_words(@graph.sizes, size, address, @capacity)
+  }
+
   @words.truncate(gap_start)
   freed
 }
@@ -321,7 +356,7 @@ pub fn Space.sweep(edit self, frees_unmarked: Bool) -> Int {
 pub fn Space.merge(edit self) {
   proved require @graph.has_no_notes()
   proved require every a in 0..address_count { not @graph.headers[a].is_marked }
-  claim @graph == old @graph
+  claim @graph == old @graph and @lists_every_gap()
 
   _ = @sweep(frees_unmarked: false)
   prove @graph.sizes == (old @graph).sizes and @graph.headers == (old @graph).headers
@@ -391,8 +426,18 @@ inline fn Space.add_block(edit self, address: Address, size: Size) {
   proved require @is_unclaimed(address, size)
   claim @graph == old @graph and @words.size == old @words.size
   claim @blocks == (old @blocks).with_item_at(address, size)
+  claim every wanted: Size {
+    @room_in_blocks(wanted) == (old self).room_in_blocks(wanted) + usable(size, wanted)
+  }
 
   if size <= max_small_size {
+    prove every wanted: Size {
+      small_room(@lists.with_item_at(size, @lists[size] + [address]), wanted)
+        == small_room(@lists, wanted) + usable(size, wanted)
+    } by {
+      small_room_grows(@lists, size, address, wanted)
+    }
+
     @words[address] = @small_blocks[size]
     @small_blocks[size] = u64(address) << 32
     @blocks = proof_only(@blocks.with_item_at(address, size))
@@ -405,7 +450,12 @@ inline fn Space.add_block(edit self, address: Address, size: Size) {
 fn Space.add_large_block(edit self, address: Address, size: Size) {
   proved require @is_unclaimed(address, size) and size > max_small_size
   claim @blocks == (old @blocks).with_item_at(address, size)
+  claim every wanted: Size {
+    large_room(@large_blocks.entries(), wanted)
+      == large_room((old @large_blocks).entries(), wanted) + usable(size, wanted)
+  }
 
+  prove not @large_blocks.has(block_key(size, address))
   _ = @large_blocks.put(block_key(size, address), ())
   @blocks = proof_only(@blocks.with_item_at(address, size))
 }
