@@ -69,7 +69,6 @@ pub fn free_dead(edit space: Space, table: [u32]) -> Int {
   }
 
   var freed = table.size
-  proof begin_batch(start, table)
 
   // The newest go first, so that the objects they hold are usually at zero when their turn comes.
   for at, address in reverse table {
@@ -84,6 +83,7 @@ pub fn free_dead(edit space: Space, table: [u32]) -> Int {
       var dead = DeadList {}
       free_holder(edit space, address, header.field_count(), edit dead, progress)
       while dead.pop(space, progress) is some((orphan, field_count)) {
+        // The fields of the objects on the dead list are still counted.
         invariant is_midway(space.graph, [], dead.addresses, progress)
 
         free_holder(edit space, orphan, field_count, edit dead, progress)
@@ -120,21 +120,17 @@ inline fn free_holder(
   }
 
   for index in 0..field_count {
+    // Only the fields from `index` up are still counted.
     invariant is_releasing(space.graph, address, index, dead.addresses, progress)
-    invariant field_count == space.graph.fields[address].size
 
-    release(
-      edit space,
-      space.field(address, index),
-      edit dead,
-      proof_only((address, index)),
-      progress,
-    )
+    value = space.field(address, index)
+    release(edit space, value, edit dead, proof_only((address, index)), progress)
   }
 
   space.free(address, field_count + 1)
 }
 
+// Stops counting a field of a dead object. For proofs, `field` is its holder and its index.
 inline fn release(
   edit space: Space,
   value: Value,

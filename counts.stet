@@ -117,51 +117,10 @@ pub spec fn has_no_marks(headers: [Parts]) -> Bool {
   every a in 0..headers.size { not headers[a].is_marked }
 }
 
-pub proof fn references_after_change(fields: [List<Value>], holder: Int, values: [Value]) {
-  require 0 <= holder < fields.size
-
-  claim every a in 0..address_count {
-    references(fields.with_item_at(holder, values), a)
-      == references(fields, a) - pointers(fields[holder], a) + pointers(values, a)
-  }
-}
-
-pub proof fn references_include(fields: [List<Value>], a: Int) {
-  claim references(fields, a) >= 0
-  claim every holder in 0..fields.size { pointers(fields[holder], a) <= references(fields, a) }
-}
-
 pub proof fn no_references(fields: [List<Value>], a: Int) {
   claim (references(fields, a) == 0) == every holder in 0..fields.size {
     every value in fields[holder] { not points_at(value, a) }
   }
-}
-
-// References may move between one object's fields and those that are pending.
-proof fn move_references(
-  headers: [Parts],
-  fields: [List<Value>],
-  pending: [Value],
-  holder: Int,
-  values: [Value],
-  left: [Value],
-) {
-  require is_sound(headers, fields, pending),
-    0 <= holder < fields.size,
-    headers.size == address_count
-  require every a in 0..address_count {
-    pointers(values, a) + pointers(left, a) == pointers(fields[holder], a) + pointers(pending, a)
-  }
-
-  require every value in left { not dangles(headers, value) }
-  require every value in values { may_hold(headers, holder, value) }
-
-  claim is_sound(headers, fields.with_item_at(holder, values), left)
-
-  references_after_change(fields, holder, values)
-  prove is_closed(headers, fields.with_item_at(holder, values))
-  prove counts_are_exact(headers, fields.with_item_at(holder, values), left)
-  prove holders_are_flagged(headers, fields.with_item_at(holder, values))
 }
 
 // Whether the value can be in one of this object's fields, as far as headers go.
@@ -196,9 +155,6 @@ pub proof fn add_field(
   require 0 <= holder < fields.size, may_hold(headers, holder, value)
 
   claim is_sound(headers, fields.with_item_at(holder, fields[holder] + [value]), [other])
-
-  fields_may_be_held(headers, fields, [other, value], holder)
-  move_references(headers, fields, [other, value], holder, fields[holder] + [value], [other])
 }
 
 pub proof fn add_nils(
@@ -212,10 +168,6 @@ pub proof fn add_nils(
   require 0 <= holder < fields.size, fields[holder].size == 0
 
   claim is_sound(headers, fields.with_item_at(holder, nils(count)), [other])
-
-  prove every value in nils(count) { not value.is_object() }
-
-  move_references(headers, fields, [other], holder, nils(count), [other])
 }
 
 // Empties a field, whose reference is then pending.
@@ -242,14 +194,6 @@ pub proof fn take_field(
   )
 
   fields_may_be_held(headers, fields, [other], holder)
-  move_references(
-    headers,
-    fields,
-    [other],
-    holder,
-    fields[holder].with_item_at(index, Value.nil()),
-    [left],
-  )
 }
 
 // Stores a pending reference in an empty field.
@@ -268,25 +212,6 @@ pub proof fn put_field(
   claim is_sound(headers, fields.with_item_at(holder, fields[holder].with_item_at(index, value)), [
     other,
   ])
-
-  fields_may_be_held(headers, fields, [other, value], holder)
-  move_references(
-    headers,
-    fields,
-    [other, value],
-    holder,
-    fields[holder].with_item_at(index, value),
-    [other],
-  )
-}
-
-pub proof fn take_all_fields(headers: [Parts], fields: [List<Value>], holder: Int) {
-  require is_sound(headers, fields, []), headers.size == address_count, 0 <= holder < fields.size
-
-  claim is_sound(headers, fields.with_item_at(holder, []), fields[holder])
-
-  fields_may_be_held(headers, fields, [], holder)
-  move_references(headers, fields, [], holder, [], fields[holder])
 }
 
 // Counts may change as the pending references do, as long as a stuck one stays stuck.
@@ -308,10 +233,6 @@ pub proof fn recount(
   }
 
   claim is_sound(headers, fields, left)
-
-  prove is_closed(headers, fields)
-  prove counts_are_exact(headers, fields, left)
-  prove holders_are_flagged(headers, fields)
 }
 
 // Nothing can point at an address that has no object, so a new one there has a count of zero.
@@ -327,11 +248,7 @@ pub proof fn add_header(
 
   claim is_sound(headers.with_item_at(address, header), fields, pending)
 
-  no_references(fields, address)
   prove references(fields, address) == 0 and pointers(pending, address) == 0
-  prove is_closed(headers.with_item_at(address, header), fields)
-  prove counts_are_exact(headers.with_item_at(address, header), fields, pending)
-  prove holders_are_flagged(headers.with_item_at(address, header), fields)
 }
 
 // Nothing points at an object whose count is zero, so it can go.
@@ -347,11 +264,6 @@ pub proof fn remove_header(
   claim is_sound(headers.with_item_at(address, no_header()), fields, pending)
 
   no_references(fields, address)
-  references_include(fields, address)
-  prove references(fields, address) == 0 and pointers(pending, address) == 0
-  prove is_closed(headers.with_item_at(address, no_header()), fields)
-  prove counts_are_exact(headers.with_item_at(address, no_header()), fields, pending)
-  prove holders_are_flagged(headers.with_item_at(address, no_header()), fields)
 }
 
 pub proof fn drop_uncounted(headers: [Parts], fields: [List<Value>], pending: [Value]) {
@@ -360,10 +272,6 @@ pub proof fn drop_uncounted(headers: [Parts], fields: [List<Value>], pending: [V
   require every a in 0..headers.size { headers[a].count <= stuck_count }
 
   claim is_sound(headers, fields, [])
-
-  prove every a in 0..headers.size { headers[a].count == stuck_count or pointers(pending, a) == 0 }
-
-  recount(headers, headers, fields, pending, [])
 }
 
 pub proof fn release_first(headers: [Parts], fields: [List<Value>], pending: [Value]) {
@@ -377,27 +285,7 @@ pub proof fn release_first(headers: [Parts], fields: [List<Value>], pending: [Va
   claim not dangles(headers, value)
   claim is_sound(if is_counted(headers, value) { lowered } else { headers }, fields, pending[1..])
 
-  prove pending == [value] + pending[1..]
   prove every a in 0..headers.size {
     pointers(pending, a) == pointers(pending[1..], a) + Int(points_at(value, a))
   }
-
-  if is_counted(headers, value) {
-    recount(headers, lowered, fields, pending, pending[1..])
-  } else {
-    recount(headers, headers, fields, pending, pending[1..])
-  }
-}
-
-pub proof fn last_entry_is_parked(headers: [Parts], table: [u32], at: Int) {
-  require 0 <= at < table.size,
-    table_is_exact(headers, table[..at + 1]),
-    headers.size == address_count
-
-  claim headers[table[at]].is_parked
-  claim every a in 0..headers.size {
-    table[..at].count(entry => entry == a) == Int(headers[a].is_parked and a != table[at])
-  }
-
-  prove table[..at + 1] == table[..at] + [table[at]]
 }

@@ -118,7 +118,6 @@ pub fn Objects.has(self, value: Value) -> Bool {
   proved require @graph().has_no_notes()
   claim result == is_live(@graph().headers, value)
 
-  proof space.objects_are_inside(@space)
   value.is_object()
     and value.address() < @space.words.size
     and @space.header(value.address()).matches(value)
@@ -205,7 +204,8 @@ inline fn Objects.check_field(self, object: Value, index: Size) {
   panic(if @has(object) { "the object has no field with that index" } else { not_an_object })
 }
 
-// Counts a field of the holder that's about to have the value.
+// Counts a field of the holder that's about to have the value. `counted` is all the fields that the
+// counts stand for now.
 inline fn Objects.retain(
   edit self,
   value: Value,
@@ -225,17 +225,8 @@ inline fn Objects.retain(
       @add_reference(value, header, counted)
       proof flagging_is_sound(@graph(), counted, [@overwritten, value], @table, holder)
       @make_holder(holder)
-      return
     }
   }
-
-  proof counts.recount(
-    @graph().headers,
-    @graph().headers,
-    counted,
-    [@overwritten],
-    [@overwritten, value],
-  )
 }
 
 // For an object whose count isn't stuck.
@@ -369,10 +360,11 @@ pub fn Objects.full_trace(edit self, locals: [Value]) -> Int {
   // read.
   @table.clear()
   spec var trace = first_trace(start, locals)
-  prove is_closed(start.headers, start.fields)
   proof begin_trace(@graph(), start, locals)
   for at, local in locals {
     invariant trace.start == start and trace.locals == locals and trace.rooted == at
+
+    // Each marked object is reachable, has a count of zero, and is in the queue.
     invariant is_tracing(@graph(), @table, trace, -1)
 
     proof trace_has_no_notes(@graph(), @table, trace)
@@ -384,6 +376,8 @@ pub fn Objects.full_trace(edit self, locals: [Value]) -> Int {
 
   while @table.pop() is some(address) {
     invariant trace.start == start and trace.locals == locals and trace.rooted == locals.size
+
+    // Each marked object is queued or has been scanned, and only the scanned fields are counted.
     invariant is_tracing(@graph(), @table, trace, -1)
 
     proof begin_object(@graph(), @table, address, trace)
@@ -393,7 +387,6 @@ pub fn Objects.full_trace(edit self, locals: [Value]) -> Int {
   }
 
   spec marked = @graph()
-  proof trace_has_no_notes(marked, @table, trace)
   freed = @space.sweep(frees_unmarked: true)
   proof end_trace(marked, @graph(), trace)
   @refill_table(locals)

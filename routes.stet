@@ -83,7 +83,6 @@ pub proof fn field_is_reachable(graph: Graph, locals: [Value], holder: Int, inde
     if leads_to(graph, locals, route, holder) { is_reachable(graph, locals, value.address()) }
   } by {
     longer = route.indexes + [index]
-    prove longer[..longer.size - 1] == route.indexes
     prove leads_to(graph, locals, Route { slot: route.slot, indexes: longer }, value.address())
   }
 }
@@ -146,7 +145,6 @@ pub proof fn reachable_is_held(graph: Graph, before: Graph, locals: [Value], add
 
   claim is_held
 
-  counts.no_references(graph.fields, address)
   prove every route: Route {
     if leads_to(before, locals, route, address) { is_held }
   } by {

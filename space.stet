@@ -8,7 +8,7 @@ part proofs/space, proofs/room
 
 import sorted { Entry, SortedMap }
 import ./graph {
-  Graph, address_count, for_each_address, nils, no_header, end_before, room_before, usable,
+  Graph, address_count, end_before, for_each_address, nils, no_header, room_before, usable,
 }
 import ./layout { Address, Header, Value, max_words }
 
@@ -75,12 +75,6 @@ pub spec fn Space.is_unclaimed(self, address: Int, size: Int) -> Bool {
     and address + size <= @words.size
     and is_clear(@blocks, address, address + size)
     and (address + size <= @run_start or @run_end <= address or @run_start == @run_end)
-}
-
-pub proof fn objects_are_inside(space: Space) {
-  claim every a in space.words.size..address_count { not space.graph.headers[a].is_valid }
-
-  nothing_past_the_end(space.graph, space.blocks, space.words.size)
 }
 
 pub spec fn Space.has_small_block(self, size: Int) -> Bool {
@@ -359,8 +353,6 @@ pub fn Space.merge(edit self) {
   claim @graph == old @graph and @lists_every_gap()
 
   _ = @sweep(frees_unmarked: false)
-  prove @graph.sizes == (old @graph).sizes and @graph.headers == (old @graph).headers
-  prove @graph.fields == (old @graph).fields
 }
 
 // Replaces the run with one of at least `size` words, and returns false if there's none. Splitting
@@ -400,9 +392,6 @@ inline fn Space.start_fresh_run(edit self, size: BlockSize) {
   proved require size <= @capacity - @words.size
   claim @graph == old @graph and @run_end - @run_start >= size
 
-  proof nothing_past_the_end(@graph, @blocks, @words.size)
-
-  proof layout.no_value_is_a_header(Value.nil())
   @run_start = @words.size
   @run_end = min(@run_start + max(size, fresh_run_size), @capacity)
   @words.grow_to(@run_end, 0)
@@ -455,7 +444,6 @@ fn Space.add_large_block(edit self, address: Address, size: Size) {
       == large_room((old @large_blocks).entries(), wanted) + usable(size, wanted)
   }
 
-  prove not @large_blocks.has(block_key(size, address))
   _ = @large_blocks.put(block_key(size, address), ())
   @blocks = proof_only(@blocks.with_item_at(address, size))
 }

@@ -58,24 +58,12 @@ spec fn is_releasing(
     and is_midway(graph.without(holder), graph.fields[holder][index..], dead, progress)
 }
 
-proof fn begin_batch(graph: Graph, table: [u32]) {
-  require graph.is_consistent(), graph.is_whole()
-  require is_sound(graph.headers, graph.fields, []), table_is_exact(graph.headers, table)
-
-  claim is_midway(graph, [], [], Progress { start: graph, table })
-
-  prove are_noted(graph, [])
-  prove lost_only_unmarked(graph, graph)
-}
-
 proof fn end_batch(graph: Graph, start: Graph) {
   require is_midway(graph, [], [], Progress { start, table: [] })
 
   claim graph.is_whole() and graph.is_part_of(start)
   claim every a in 0..address_count { graph.headers[a].is_marked == start.headers[a].is_marked }
   claim is_sound(graph.headers, graph.fields, []) and table_is_exact(graph.headers, [])
-
-  prove graph.is_consistent() and are_noted(graph, []) and lost_only_unmarked(graph, start)
 }
 
 // The last entry of the table is either freed or unparked.
@@ -94,32 +82,15 @@ proof fn take_turn(graph: Graph, start: Graph, table: [u32], at: Int) {
     is_midway(graph.with_header(address, Parts { ..header, is_parked: false }), [], [], next)
   }
 
-  prove graph.is_consistent()
-    and is_sound(graph.headers, graph.fields, [])
-    and are_noted(graph, [])
-    and lost_only_unmarked(graph, start)
-  prove table_is_exact(graph.headers, table[..at + 1])
-  counts.last_entry_is_parked(graph.headers, table, at)
-  prove header.is_valid
   if is_dead {
     after = graph.without(address)
     remove_object(graph, start, address)
-    prove table_is_exact(after.headers, table[..at])
-    prove are_noted(after, [])
-    prove is_midway(after, graph.fields[address], [], next)
-    prove graph.fields[address][0..] == graph.fields[address]
     if not header.is_holder {
-      counts.fields_may_be_held(graph.headers, graph.fields, [], address)
-      prove every value in graph.fields[address] { not counts.is_counted(after.headers, value) }
       counts.drop_uncounted(after.headers, after.fields, graph.fields[address])
     }
   } else {
     after = graph.with_header(address, Parts { ..header, is_parked: false })
     counts.recount(graph.headers, after.headers, graph.fields, [], [])
-    prove after.is_consistent()
-    prove table_is_exact(after.headers, table[..at])
-    prove are_noted(after, [])
-    prove lost_only_unmarked(after, start)
   }
 }
 
@@ -138,7 +109,6 @@ proof fn remove_object(graph: Graph, start: Graph, address: Address) {
   claim graph.sizes[address] == graph.fields[address].size + 1
 
   counts.remove_header(graph.headers, graph.fields, [], address)
-  counts.take_all_fields(after.headers, graph.fields, address)
 }
 
 proof fn pop_dead(graph: Graph, dead: [Address], progress: Progress) {
@@ -152,21 +122,8 @@ proof fn pop_dead(graph: Graph, dead: [Address], progress: Progress) {
   claim next_in(graph.notes[address]) == top_of(rest)
   claim is_releasing(graph, address, 0, rest, progress)
 
-  prove graph.is_consistent()
-    and is_sound(graph.headers, graph.fields, [])
-    and are_noted(graph, dead)
-    and lost_only_unmarked(graph, progress.start)
-  prove dead == rest + [address]
-  prove dead.count(each => each == address) > 0
-  prove graph.sizes[address] > 0 and not graph.headers[address].is_valid
-  prove rest.count(each => each == address) == 0
   prove every i in 0..rest.size { rest[i] != address and rest[..i] == dead[..i] }
-  after = graph.without(address)
   remove_object(graph, progress.start, address)
-  prove after.headers == graph.headers
-  prove are_noted(after, rest)
-  prove is_midway(after, graph.fields[address], rest, progress)
-  prove graph.fields[address][0..] == graph.fields[address]
 }
 
 // The first pending reference stops being counted, which may leave its object an orphan.
@@ -204,18 +161,8 @@ proof fn release_first(graph: Graph, pending: [Value], dead: [Address], progress
   if is_counted and header.count > 0 {
     after = graph.with_header(address, lowered)
     if is_orphan {
-      noted = graph.with_note(address, note_of(header.field_count, top_of(dead)))
       counts.remove_header(after.headers, graph.fields, pending[1..], address)
-      prove noted.headers == after.headers.with_item_at(address, no_header())
-      prove noted.is_consistent()
-      prove table_is_exact(noted.headers, progress.table)
       push_dead(graph, dead, address)
-      prove lost_only_unmarked(noted, progress.start)
-    } else {
-      prove after.is_consistent()
-      prove table_is_exact(after.headers, progress.table)
-      prove are_noted(after, dead)
-      prove lost_only_unmarked(after, progress.start)
     }
   }
 }
@@ -229,10 +176,6 @@ proof fn push_dead(graph: Graph, dead: [Address], address: Address) {
     graph.with_note(address, note_of(graph.headers[address].field_count, top_of(dead))),
     longer,
   )
-
-  prove dead.count(each => each == address) == 0
-  prove every i in 0..dead.size { dead[i] != address and longer[..i] == dead[..i] }
-  prove longer[..dead.size] == dead
 }
 
 // A change to one object's header is the same whether or not another has gone.

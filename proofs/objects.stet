@@ -69,19 +69,12 @@ proof fn flagging_is_sound(
 
   claim is_sound(after.headers, fields, pending) and is_recounted(after, graph)
   claim table_is_exact(after.headers, table)
-
-  counts.recount(graph.headers, after.headers, fields, pending, pending)
 }
 
 proof fn empty_is_valid() {
   spec graph = Graph.empty()
 
   claim are_valid(graph, [], Value.nil())
-
-  prove is_closed(graph.headers, graph.fields)
-  prove counts.counts_are_exact(graph.headers, graph.fields, [Value.nil()])
-  prove counts.holders_are_flagged(graph.headers, graph.fields)
-  prove table_is_exact(graph.headers, [])
 }
 
 proof fn table_gains(headers: [Parts], table: [u32], address: u32, header: Parts) {
@@ -201,15 +194,6 @@ proof fn begin_trace(graph: Graph, start: Graph, locals: [Value]) {
   spec trace = first_trace(start, locals)
 
   claim is_tracing(graph, [], trace, -1)
-
-  prove every a in 0..address_count { references(trace.scanned, a) == 0 } by {
-    counts.no_references(trace.scanned, a)
-  }
-
-  prove marks_are_reachable(graph, start, locals)
-  prove marks_are_counted(graph, trace.scanned)
-  prove marks_are_queued(graph, [], trace.scanned, -1)
-  prove scanned_are_holders(graph, trace.scanned)
 }
 
 proof fn reach_object(graph: Graph, queue: [u32], trace: Trace, current: Int, address: Address) {
@@ -219,14 +203,6 @@ proof fn reach_object(graph: Graph, queue: [u32], trace: Trace, current: Int, ad
   spec after = graph.with_header(address, reached(graph.headers[address]))
 
   claim is_tracing(after, queue_after(graph, queue, address), trace, current)
-
-  unfold is_tracing(graph, queue, trace, current)
-  prove has_same_objects(after, trace.start)
-  prove are_marked(after.headers, trace.locals[..trace.rooted])
-  prove marks_are_reachable(after, trace.start, trace.locals)
-  prove marks_are_counted(after, trace.scanned)
-  prove marks_are_queued(after, queue_after(graph, queue, address), trace.scanned, current)
-  prove scanned_are_holders(after, trace.scanned)
 }
 
 proof fn reach_local(graph: Graph, queue: [u32], trace: Trace) {
@@ -241,13 +217,8 @@ proof fn reach_local(graph: Graph, queue: [u32], trace: Trace) {
     is_tracing(after, queue_after(graph, queue, local.address()), next, -1)
   }
 
-  unfold is_tracing(graph, queue, trace, -1)
-  prove trace.locals[..next.rooted] == trace.locals[..trace.rooted] + [local]
   if is_live(graph.headers, local) {
     routes.local_is_reachable(trace.start, trace.locals, trace.rooted)
-    reach_object(graph, queue, trace, -1, local.address())
-    unfold is_tracing(after, queue_after(graph, queue, local.address()), trace, -1)
-    prove are_marked(after.headers, trace.locals[..next.rooted])
   }
 }
 
@@ -259,17 +230,6 @@ proof fn begin_object(graph: Graph, rest: [u32], address: u32, trace: Trace) {
   claim graph.headers[address].is_valid
     and graph.headers[address].field_count == trace.start.fields[address].size
   claim is_tracing(graph, rest, trace.with_scanned(address, 0), address)
-
-  unfold is_tracing(graph, queue, trace, -1)
-  prove every a in 0..address_count {
-    queue.count(entry => entry == a) == rest.count(entry => entry == a) + Int(a == address)
-  }
-
-  prove graph.headers[address].is_marked
-    and trace.scanned[address].size == 0
-    and rest.count(entry => entry == address) == 0
-  prove trace.with_scanned(address, 0).scanned == trace.scanned
-  prove marks_are_queued(graph, rest, trace.scanned, address)
 }
 
 proof fn end_object(graph: Graph, queue: [u32], trace: Trace, address: Address) {
@@ -277,25 +237,6 @@ proof fn end_object(graph: Graph, queue: [u32], trace: Trace, address: Address) 
     trace.scanned[address] == trace.start.fields[address]
 
   claim is_tracing(graph, queue, trace, -1)
-
-  unfold is_tracing(graph, queue, trace, address)
-  prove marks_are_queued(graph, queue, trace.scanned, -1)
-}
-
-proof fn flag_holder(graph: Graph, queue: [u32], trace: Trace, holder: Address) {
-  require is_tracing(graph, queue, trace, holder), graph.headers[holder].is_valid
-
-  spec after = graph.with_header(holder, Parts { ..graph.headers[holder], is_holder: true })
-
-  claim is_tracing(after, queue, trace, holder)
-
-  unfold is_tracing(graph, queue, trace, holder)
-  prove has_same_objects(after, trace.start)
-  prove are_marked(after.headers, trace.locals[..trace.rooted])
-  prove marks_are_reachable(after, trace.start, trace.locals)
-  prove marks_are_counted(after, trace.scanned)
-  prove marks_are_queued(after, queue, trace.scanned, holder)
-  prove scanned_are_holders(after, trace.scanned)
 }
 
 // `after` has counted one more of the holder's fields.
@@ -323,18 +264,12 @@ proof fn count_field(
 
   claim is_tracing(after, queue, Trace { ..trace, scanned }, holder)
 
-  unfold is_tracing(graph, queue, trace, holder)
-  counts.references_after_change(trace.scanned, holder, trace.scanned[holder] + [value])
   prove every a in 0..address_count {
     references(scanned, a) == references(trace.scanned, a) + Int(points_at(value, a))
   }
 
   prove has_same_objects(after, trace.start)
   prove are_marked(after.headers, trace.locals[..trace.rooted])
-  prove marks_are_reachable(after, trace.start, trace.locals)
-  prove marks_are_counted(after, scanned)
-  prove marks_are_queued(after, queue, scanned, holder)
-  prove scanned_are_holders(after, scanned)
 }
 
 proof fn scan_field(graph: Graph, queue: [u32], trace: Trace, holder: Address, index: Int) {
@@ -358,18 +293,11 @@ proof fn scan_field(graph: Graph, queue: [u32], trace: Trace, holder: Address, i
     is_tracing(graph, queue, next, holder)
   }
 
-  unfold is_tracing(graph, queue, now, holder)
-  prove graph.headers[holder].is_marked and graph.headers[holder].is_valid
   prove now.scanned[holder] + [value] == trace.start.fields[holder][..index + 1]
-  prove next.scanned == now.scanned.with_item_at(holder, now.scanned[holder] + [value])
   if value.is_object() {
-    prove is_live(trace.start.headers, value)
-    prove is_reachable(trace.start, trace.locals, holder)
     routes.field_is_reachable(trace.start, trace.locals, holder, index)
-    flag_holder(graph, queue, now, holder)
     reach_object(flagged, queue, now, holder, address)
     marked = flagged.with_header(address, reached(flagged.headers[address]))
-    prove after == marked.with_header(address, raised(marked.headers[address]))
     count_field(marked, after, queue_after(flagged, queue, address), now, holder, value)
   } else {
     count_field(graph, graph, queue, now, holder, value)
@@ -400,21 +328,13 @@ proof fn end_trace(graph: Graph, swept: Graph, trace: Trace) {
       }
   }
 
-  unfold is_tracing(graph, [], trace, -1)
-  prove every a in 0..address_count { swept.fields[a] == trace.scanned[a] }
   prove swept.fields == trace.scanned
-  prove every a in 0..address_count { swept.headers[a].is_valid == graph.headers[a].is_marked }
   prove every a in 0..address_count {
     every value in swept.fields[a] { not dangles(swept.headers, value) }
   } by {
     counts.no_references(trace.scanned, value.address())
-    prove graph.headers[a].is_marked and not dangles(trace.start.headers, value)
   }
 
-  prove is_closed(swept.headers, swept.fields)
-  prove counts.counts_are_exact(swept.headers, swept.fields, [])
-  prove counts.holders_are_flagged(swept.headers, swept.fields)
-  prove is_left_from(swept, trace.start, trace.locals)
   prove every a in 0..address_count {
     if swept.headers[a].is_valid and swept.headers[a].count == 0 { pointers(trace.locals, a) > 0 }
   } by {
@@ -452,10 +372,5 @@ proof fn refill_one(headers: [Parts], table: [u32], locals: [Value], at: Int) {
     is_refilling(headers.with_item_at(address, header), longer, locals[at + 1..])
   } else {
     is_refilling(headers, table, locals[at + 1..])
-  }
-
-  prove locals[at..] == [locals[at]] + locals[at + 1..]
-  prove every a in 0..address_count {
-    pointers(locals[at..], a) == pointers(locals[at + 1..], a) + Int(points_at(locals[at], a))
   }
 }

@@ -75,13 +75,7 @@ proof fn skip_object(sizes: [Int], blocks: [Int], end: Int, address: Int) {
   claim every size: Size {
     room_before(sizes, size, next)
       == room_before(sizes, size, address) + usable(address - end_before(sizes, address), size)
-  } by {
-    skip_words(sizes, size, address + 1, next)
   }
-
-  unfold are_apart(blocks, end)
-  prove next <= end and every a in address + 1..next { sizes[a] == 0 }
-  skip_words(sizes, 1, address + 1, next)
 }
 
 // The keys are in order of size, so the blocks that are large enough come last.
@@ -94,12 +88,8 @@ proof fn large_room_is_from(blocks: SortedMap<u64, ()>, size: Address) {
 
   claim sorted.entries_from(all, key).sum(entry => size_in(entry.key)) == large_room(all, size)
 
-  prove every each: u64 { (each < key) == (size_in(each) < size) }
-  prove all == all[..cut] + all[cut..]
   prove every entry in all[..cut] { entry.key < key }
   prove every entry in all[cut..] { entry.key >= key }
-  prove large_room(all[..cut], size) == 0
-  prove large_room(all[cut..], size) == all[cut..].sum(entry => size_in(entry.key))
 }
 
 // The objects that start before an address, and the gaps between them, fit before the last one's
@@ -116,11 +106,7 @@ proof fn objects_and_gaps_fit(sizes: [Int], blocks: [Int], end: Int, size: Int, 
   claim sizes[..address].sum() + room_before(sizes, size, address) <= last_end <= end
   claim every a in address..sizes.size { sizes[a] == 0 or last_end <= a }
 
-  if address > 0 {
-    objects_and_gaps_fit(sizes, blocks, end, size, address - 1)
-    prove sizes[..address] == sizes[..address - 1] + [sizes[address - 1]]
-    unfold are_apart(blocks, end)
-  }
+  if address > 0 { objects_and_gaps_fit(sizes, blocks, end, size, address - 1) }
 }
 
 pub proof fn room_is_unused(space: Space, size: Int) {
@@ -129,7 +115,4 @@ pub proof fn room_is_unused(space: Space, size: Int) {
 
   sizes = space.graph.sizes
   objects_and_gaps_fit(sizes, space.blocks, space.words.size, size, space.capacity)
-  nothing_past_the_end(space.graph, space.blocks, space.words.size)
-  prove sizes == sizes[..space.capacity] + sizes[space.capacity..]
-  prove sizes[space.capacity..].sum() == 0
 }

@@ -120,9 +120,5 @@ proof fn nothing_past_the_end(graph: Graph, blocks: [Int], end: Int) {
   claim every a in 0..address_count {
     a < end
       or (graph.sizes[a] == 0 and graph.headers[a] == no_header() and graph.fields[a].size == 0)
-  } by {
-    unfold are_apart(blocks, end)
-    prove a < end or blocks[a] == 0
-    prove a < end or graph.sizes[a] == 0
   }
 }
