@@ -1,7 +1,7 @@
 // Objects, their counts and the table of those at zero. The stack is only lent to this module, so
 // nothing here can change a local.
 
-part proofs/objects
+part proofs/objects, proofs/trace
 
 import ./batch
 import ./counts {
