@@ -63,17 +63,29 @@ The times are from test/load.stet, on one core of a small virtual machine, whose
 test/interpreter.stet is a whole run: 40 million calls that each make three objects, beside 37 MB of objects that stay. It takes 3.6 to 5 s, including the interpreter's own work, and peaks at 176 MB. Most of that memory is dead cycles, which wait until the heap fills up. With `max_words: 1 << 24` it peaks at 137 MB, and is about 5% slower.
 
 ## What's proved, tested and checked
-**Proved:**
+**Proved** of the real code, for any sequence of calls on a heap of any size:
+- An object that a local can reach, through any number of fields, is never freed. Its fields hold what you gave it, until `set_field` changes just the one that you name. No field ever points at a freed object.
+- Every count that isn't stuck equals the number of fields that point at its object, and `count` returns that number. Those include the fields of dead objects that haven't been freed yet.
+- Only `collect`, `push_new` and `pack` can run a full trace. The last two do so only when they've cleared the table and the new object fits no gap between the objects that are left, or the heap can still grow and the gaps that it fits add up to less than a quarter of it.
 - Pushing, popping and setting a local make just that change to the stack. They touch no count and free nothing.
-- Only `collect`, `push_new` and `pack` can run a full trace. The last two do so only after they've cleared the table and judged that it recovered too little. That judgment is only tested.
-- Adding one to a count or taking one from it is exact below seven, leaves a count of seven stuck, and changes nothing else in the object's header. That this is done at the right times is only tested.
-- Every 63-bit integer is read back as it was stored, and none can be taken for a reference or a header.
+- After `clear_table`, each object that's left is held by a local or a field, or has a stuck count.
+- After `collect`, only reachable objects are left, and a count is stuck only if seven or more fields point at its object.
+- `used_words` is the total size of the objects, which never overlap. It's never more than `capacity_words`, which is never more than `max_words`. An `OutOfMemory` leaves the stack as it was, and all that it reaches.
+- `has` is true just when the object at the reference's address has its tag and its 16-bit stamp. No field or free word can be taken for an object.
+- Every 63-bit integer is read back as it was stored, and none can be taken for a reference.
 
-**Only tested,** by comparing the heap after every step with a plain version of the spec (tests/model.tests), and by large runs:
-- An object that a local can reach is never freed, and keeps its fields.
-- Every count that isn't stuck equals the number of fields that point at its object.
-- A batch frees all that counts can show to be dead. A trace frees all that's unreachable, and repairs the counts.
+**Where the proofs stop.** They cover the calls that return or fail with `OutOfMemory`, and don't show that a call ends or that it doesn't panic. They don't cover a freed object that you push, or a reference from another heap: the heap stays consistent, but may take either for the object that now has its address, tag and stamp.
+
+The claims are in deferred.stet. They're about a picture of the heap that only proofs have (graph.stet), and space.stet proves that the real words agree with it. counts.stet says what the counts, the holder bits and the table have to keep true, and routes.stet says what "reach" means. proofs/ has the reasoning, which you needn't read to trust the claims.
+
+**Only tested,** by examples, by large runs, and by comparing the heap after every step with a plain version of the spec (tests/model.tests). That has objects of up to 1,021 fields, and heaps that fill up at up to 8,000 words.
+- Correct calls end, and don't panic.
+- Between traces, a count sticks only when a seventh field points at its object.
+- A batch leaves dead cycles and objects with stuck counts alone.
 - A batch runs by itself when enough objects are parked, and not before unless the heap has filled up.
-- The heap keeps within `max_words`, and refuses an object only if it fits in no gap between the reachable ones.
+- A full heap does trace when the batch recovered too little, and doubles just when the trace leaves less than half of it usable.
+- No free word is lost, and an object is refused only if it fits in no gap between the reachable ones.
+- A stamp doesn't repeat within 65,536 objects.
+- The numbers of objects, batches and traces in `stats`.
 
 **Checked at run time,** with a panic: a slot or a field that doesn't exist, an integer that needs more than 63 bits, and a freed object, as above.
