@@ -42,6 +42,7 @@ pub data Stats {
   freed_by_batches: Int,
   traces: Int,
   freed_by_traces: Int,
+  merges: Int,  // Walks over the whole heap, just to put its free words together.
 }
 
 // There's no stretch of `needed_words` that's free. Objects never move, so that can happen while
@@ -67,6 +68,7 @@ pub type Heap {
   freed_by_batches: Int = 0,
   traces: Int = 0,
   freed_by_traces: Int = 0,
+  merges: Int = 0,
 }
   // No field points at a freed object, and every count that isn't stuck is exact.
   claim @objects.is_valid()
@@ -262,6 +264,7 @@ pub fn Heap.stats(self) -> Stats {
     freed_by_batches: @freed_by_batches,
     traces: @traces,
     freed_by_traces: @freed_by_traces,
+    merges: @merges,
   }
 }
 
@@ -397,6 +400,7 @@ fn Heap.batch_makes_room(edit self, size: Size) -> Bool {
   if space.has_room(size, wanted) { return true }
 
   // There are enough free words, but in pieces that are too small.
+  @merges += 1
   space.merge()
   space.has_room(size, wanted)
 }

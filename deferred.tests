@@ -319,6 +319,18 @@ test "a heap that can't grow only traces if the object doesn't fit" {
   expect heap.push_new(0, 0) succeeds
 }
 
+test "a heap that's nearly at its limit isn't walked over and over to find room" {
+  var heap = Heap.new(Options { max_words: 50_000 })
+  heap.push(Value.nil())
+  for _ in 0..22_500 { heap.pack(0, 1) }
+  for n in 0..2000 {
+    heap.push_new(0, n * 137 % 500)
+    heap.pop()
+  }
+
+  expect heap.stats().merges == 0
+}
+
 test "the heap doubles until it's at its limit" {
   var heap = Heap.new(Options { initial_words: 10, max_words: 100 }), seen = List<Int>()
   heap.push(Value.nil())
