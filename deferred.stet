@@ -399,7 +399,11 @@ fn Heap.batch_makes_room(edit self, size: Size) -> Bool {
   if space.capacity - space.used < wanted { return false }
   if space.has_room(size, wanted) { return true }
 
-  // There are enough free words, but in pieces that are too small.
+  // There are enough free words, but in pieces that are too small. A merge walks the whole heap,
+  // which is too much to pay each time if only a little of it is free.
+  space.join_small_blocks()
+  if space.has_room(size, wanted) { return true }
+
   @merges += 1
   space.merge()
   space.has_room(size, wanted)

@@ -1,8 +1,9 @@
 // The heap's memory, and which parts of it are free. It knows nothing of counts or locals, and
 // only this module writes to that memory.
 //
-// Freeing a block only puts it on a list, since a program that frees an object will usually soon
-// want another of that size. Neighbors are merged by a sweep.
+// Freeing a small block only puts it on a list, since a program that frees an object will usually
+// soon want another of that size. Other free blocks are sorted by size, and are joined to their
+// sorted neighbors at once. A sweep merges all that's free, but has to visit every object.
 
 part proofs/space, proofs/room
 
@@ -12,8 +13,11 @@ import ./graph {
 }
 import ./layout { Address, Header, Value, max_words }
 
-// A free block of up to this many words is on a list of blocks of just its size.
+// A freed object of up to this many words goes on a list of blocks of just its size.
 const max_small_size = 32
+
+// A list that has more than one block for this many words of the heap is left to a sweep.
+const words_per_joined_block = 256
 
 // Fresh memory is taken this many words at a time, so capacity that's never needed costs nothing.
 const fresh_run_size = 1024
@@ -41,8 +45,9 @@ pub type Space {
   // A link to the first free block of each small size.
   small_blocks: [u64; max_small_size + 1] = [end_of_list; max_small_size + 1],
 
-  // The other free blocks, by `block_key`. A SortedSet would do, but it has no claims.
-  large_blocks: SortedMap<u64, ()> = SortedMap.new(),
+  // The other free blocks, by `block_key`. A SortedSet would do, but it has no claims. Each has its
+  // size in its first and last words, so that a neighbor can find it.
+  sorted_blocks: SortedMap<u64, ()> = SortedMap.new(),
 
   // For proofs: the objects, the size of the object or the listed free block that starts at each
   // address, and the blocks on each small list, oldest first.
@@ -65,8 +70,9 @@ pub type Space {
   claim lists_are_free(@lists, @graph.sizes, @blocks)
   claim lists_are_linked(@lists, @words)
   claim lists_start_at(@lists, @small_blocks)
-  claim @large_blocks.is_valid()
-  claim large_blocks_are_free(@large_blocks, @graph.sizes, @blocks)
+  claim @sorted_blocks.is_valid()
+  claim sorted_blocks_are_free(@sorted_blocks, @graph.sizes, @blocks)
+  claim none_is_listed_twice(@sorted_blocks, @lists)
 
 // Whether these words are the caller's to use, as they're in no object, free block or run.
 pub spec fn Space.is_unclaimed(self, address: Int, size: Int) -> Bool {
@@ -215,7 +221,7 @@ pub inline fn Space.free(edit self, address: Address, size: Size) {
   claim @graph == (old @graph).without(address)
 
   @erase_object(address, size)
-  @add_block(address, size)
+  if size <= max_small_size { @add_block(address, size) } else { @join_block(address, size) }
 }
 
 inline fn Space.erase_object(edit self, address: Address, size: Size) {
@@ -236,8 +242,8 @@ pub fn Space.has_room(self, size: Address, total: Size) -> Bool {
 
   fresh = @capacity - @words.size
   var found = if fresh >= size { fresh } else { 0 }
-  proof large_room_is_from(@large_blocks, size)
-  for entry in @large_blocks.iter().at_least(block_key(size, 0)) {
+  proof sorted_room_is_from(@sorted_blocks, size)
+  for entry in @sorted_blocks.iter().at_least(block_key(size, 0)) {
     invariant _rest.is_valid() and not _rest.is_reversed()
     invariant found + _rest.entries().sum(each => size_in(each.key)) + small_room(@lists, size)
       == @listed_room(size)
@@ -277,7 +283,7 @@ pub fn Space.sweep(edit self, frees_unmarked: Bool) -> Int {
 
   (@run_start, @run_end) = (0, 0)
   @small_blocks.fill(end_of_list)
-  @large_blocks.clear()
+  @sorted_blocks.clear()
   @blocks = proof_only(@graph.sizes)
   @lists = proof_only(no_lists())
   prove every size: Size { small_room(@lists, size) == 0 } by { no_small_room(size) }
@@ -346,6 +352,21 @@ pub fn Space.sweep(edit self, frees_unmarked: Bool) -> Int {
   freed
 }
 
+// Joins the blocks at the front of each small list to their neighbors. That does most of what
+// `merge` would if the lists are short, and visits no object.
+pub fn Space.join_small_blocks(edit self) {
+  claim @graph == old @graph
+
+  limit = @words.size / words_per_joined_block
+  for size in 1..=max_small_size {
+    for _ in 0..limit {
+      if not @can_reuse(size) { break }
+      address = @reuse(size)
+      @join_block(address, size)
+    }
+  }
+}
+
 // Merges neighboring free blocks. It visits every object, but follows no references.
 pub fn Space.merge(edit self) {
   proved require @graph.has_no_notes()
@@ -364,9 +385,9 @@ fn Space.start_run(edit self, size: BlockSize) -> Bool {
   @end_run()
   if size > @capacity { return false }
 
-  if @large_blocks.iter().at_least(block_key(size, 0)).first() is some(entry) {
+  if @sorted_blocks.iter().at_least(block_key(size, 0)).first() is some(entry) {
     key = entry.key
-    _ = @large_blocks.remove(key)
+    _ = @sorted_blocks.remove(key)
     (@run_start, @run_end) = (address_in(key), address_in(key) + size_in(key))
     @blocks = proof_only(@blocks.with_item_at(address_in(key), 0))
     return true
@@ -397,18 +418,53 @@ inline fn Space.start_fresh_run(edit self, size: BlockSize) {
   @words.grow_to(@run_end, 0)
 }
 
-// Gives back what's left of the run. If that borders on fresh memory it rejoins it, so that objects
-// which are made one after another have no gaps between them.
+// Gives back what's left of the run.
 fn Space.end_run(edit self) {
   claim @graph == old @graph and @run_start == 0 and @run_end == 0
 
   (start, end) = (@run_start, @run_end)
   (@run_start, @run_end) = (0, 0)
-  if end == @words.size {
-    @words.truncate(start)
-  } else if start < end {
-    @add_block(start, end - start)
+  if start < end { @join_block(start, end - start) }
+}
+
+// Frees these words as one block with the sorted block on either side. If that borders on fresh
+// memory it rejoins it, so that objects which are made one after another have no gaps between them.
+fn Space.join_block(edit self, address: Address, size: Size) {
+  proved require @is_unclaimed(address, size)
+  claim @graph == old @graph and @run_start <= old @run_start and @run_end <= old @run_end
+
+  // An empty run has no place, and mustn't be left past the end.
+  if @run_start == @run_end { (@run_start, @run_end) = (0, 0) }
+
+  var start = address, end = address + size
+  before = @size_noted_at(start - 1)
+  if before <= start and @take_sorted_block(start - before, before) { start -= before }
+  after = @size_noted_at(end)
+  if @take_sorted_block(end, after) { end += after }
+
+  if end == @words.size { @words.truncate(start) } else { @add_sorted_block(start, end - start) }
+}
+
+// The size of the sorted block that starts or ends with this word, or zero. Another free word can
+// look the same, so only `take_sorted_block` can tell whether there's such a block.
+fn Space.size_noted_at(self, address: Int) -> Address {
+  if @words.get(address) is some(word) and u32.wrap(word) == 0 { Int(word >> 32) } else { 0 }
+}
+
+// Returns whether there was a sorted block with this address and size. If so, it's the caller's.
+fn Space.take_sorted_block(edit self, address: Address, size: Address) -> Bool {
+  claim @graph == old @graph
+  claim if result {
+    (old @blocks)[address] == size
+      and @blocks == (old @blocks).with_item_at(address, 0)
+      and @is_unclaimed(address, size)
+  } else {
+    @blocks == old @blocks
   }
+
+  if size == 0 or @sorted_blocks.remove(block_key(size, address)) is none { return false }
+  @blocks = proof_only(@blocks.with_item_at(address, 0))
+  true
 }
 
 inline fn Space.add_block(edit self, address: Address, size: Size) {
@@ -432,19 +488,22 @@ inline fn Space.add_block(edit self, address: Address, size: Size) {
     @blocks = proof_only(@blocks.with_item_at(address, size))
     @lists = proof_only(@lists.with_item_at(size, @lists[size] + [address]))
   } else {
-    @add_large_block(address, size)
+    @add_sorted_block(address, size)
   }
 }
 
-fn Space.add_large_block(edit self, address: Address, size: Size) {
-  proved require @is_unclaimed(address, size) and size > max_small_size
+fn Space.add_sorted_block(edit self, address: Address, size: Size) {
+  proved require @is_unclaimed(address, size)
+  claim @words.size == old @words.size
   claim @blocks == (old @blocks).with_item_at(address, size)
   claim every wanted: Size {
-    large_room(@large_blocks.entries(), wanted)
-      == large_room((old @large_blocks).entries(), wanted) + usable(size, wanted)
+    sorted_room(@sorted_blocks.entries(), wanted)
+      == sorted_room((old @sorted_blocks).entries(), wanted) + usable(size, wanted)
   }
 
-  _ = @large_blocks.put(block_key(size, address), ())
+  @words[address] = u64(size) << 32
+  @words[address + size - 1] = u64(size) << 32
+  _ = @sorted_blocks.put(block_key(size, address), ())
   @blocks = proof_only(@blocks.with_item_at(address, size))
 }
 

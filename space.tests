@@ -41,13 +41,34 @@ test "a sweep frees what isn't marked, and merges it with its neighbors" {
   expect space.used == 4 and space.place(8) == 0
 }
 
+test "large blocks join their neighbors and fresh memory as they're freed, in any order" {
+  var space = Space.new(130)
+  for _ in 0..3 { _ = space.place(40) }
+  for address in each([0, 40, 80], [0, 80, 40], [80, 40, 0], [40, 0, 80]) {
+    space.free(address, 40)
+  }
+
+  expect space.place(130) == 0
+}
+
+test "small blocks can be joined without a sweep" {
+  var space = Space.new(1050)
+  for size in [3, 40, 2, 5, 1000] { _ = space.place(size) }
+  for (address, size) in [(0, 3), (3, 40), (43, 2), (45, 5)] { space.free(address, size) }
+  expect not space.has_room(41, 1)
+
+  space.join_small_blocks()
+  expect space.place(50) == 0
+}
+
+type Capacity = Int where 0 <= it <= 600
 type StepSize = Int where 1 <= it <= 70
-type Step = allocate(StepSize) | free(u8) | merge
+type Step = allocate(StepSize) | free(u8) | join | merge
 
 // The lengths of the stretches of free words.
 fn gaps(is_taken: [Bool]) -> List<Int> { is_taken.split_where(taken => taken).map(gap => gap.size) }
 
-test "blocks never overlap, and no free word is lost" (capacity: u8, steps: List<Step>) {
+test "blocks never overlap, and no free word is lost" (capacity: Capacity, steps: List<Step>) {
   var space = Space.new(capacity), is_taken = List.filled(capacity, false)
   var blocks = List<(Int, Int)>()
   for step in steps {
@@ -64,6 +85,7 @@ test "blocks never overlap, and no free word is lost" (capacity: u8, steps: List
         space.free(address, size)
         is_taken[address..address + size].fill(false)
       }
+      :join => space.join_small_blocks()
       :merge => {
         space.merge()
         for size in [1, 2, 32, 33, 70] {

@@ -8,7 +8,7 @@ pub spec fn Space.listed_room(self, size: Size) -> Int {
 }
 
 spec fn Space.room_in_blocks(self, size: Size) -> Int {
-  large_room(@large_blocks.entries(), size) + small_room(@lists, size)
+  sorted_room(@sorted_blocks.entries(), size) + small_room(@lists, size)
 }
 
 pub spec fn Space.lists_every_gap(self) -> Bool {
@@ -21,7 +21,7 @@ spec fn Space.lists_gaps_before(self, address: Address) -> Bool {
   }
 }
 
-spec fn large_room(entries: [Entry<u64, ()>], size: Size) -> Int {
+spec fn sorted_room(entries: [Entry<u64, ()>], size: Size) -> Int {
   entries.sum(entry => usable(size_in(entry.key), size))
 }
 
@@ -79,14 +79,14 @@ proof fn skip_object(sizes: [Int], blocks: [Int], end: Int, address: Int) {
 }
 
 // The keys are in order of size, so the blocks that are large enough come last.
-proof fn large_room_is_from(blocks: SortedMap<u64, ()>, size: Address) {
+proof fn sorted_room_is_from(blocks: SortedMap<u64, ()>, size: Address) {
   require blocks.is_valid()
 
   spec all = blocks.entries()
   spec key = block_key(size, 0)
   spec cut = sorted.count_below(all, key)
 
-  claim sorted.entries_from(all, key).sum(entry => size_in(entry.key)) == large_room(all, size)
+  claim sorted.entries_from(all, key).sum(entry => size_in(entry.key)) == sorted_room(all, size)
 
   prove every entry in all[..cut] { entry.key < key }
   prove every entry in all[cut..] { entry.key >= key }

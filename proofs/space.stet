@@ -96,13 +96,24 @@ spec fn lists_start_at(lists: [List<Address>], links: [u64]) -> Bool {
     and every size in 0..lists.size { links[size] == link_to(lists[size], lists[size].size) }
 }
 
-spec fn large_blocks_are_free(keys: SortedMap<u64, ()>, sizes: [Int], blocks: [Int]) -> Bool {
+spec fn sorted_blocks_are_free(keys: SortedMap<u64, ()>, sizes: [Int], blocks: [Int]) -> Bool {
   opaque
 
   sizes.size == address_count and blocks.size == address_count and every entry in keys.entries() {
-    size_in(entry.key) > max_small_size
+    size_in(entry.key) > 0
       and blocks[address_in(entry.key)] == size_in(entry.key)
       and sizes[address_in(entry.key)] == 0
+  }
+}
+
+// No block is both sorted and on a list.
+spec fn none_is_listed_twice(keys: SortedMap<u64, ()>, lists: [List<Address>]) -> Bool {
+  opaque
+
+  every entry in keys.entries() {
+    every size in 0..lists.size {
+      every i in 0..lists[size].size { lists[size][i] != address_in(entry.key) }
+    }
   }
 }
 
