@@ -343,6 +343,37 @@ test "the heap doubles until it's at its limit" {
   expect heap.pack(0, 1) fails OutOfMemory { needed_words: 2, used_words: 100, max_words: 100 }
 }
 
+test "a string that grows beside a list needs little more than the two take" {
+  var heap = Heap.new(Options { initial_words: 1000 })
+  heap.push(Value.nil())
+  heap.push(Value.nil())
+  for length in 0..2000 {
+    heap.push_new(0, length)
+    heap.set_local(0, heap.pop())
+    heap.pack(0, 1)
+  }
+
+  // The list takes 4,000 words, and the last two strings as many again.
+  expect heap.stats().capacity_words <= 4 * 8000
+}
+
+test "a list that grows among dead cycles leaves room for a large object now and then" {
+  var heap = Heap.new(Options { initial_words: 1000 })
+  heap.push(Value.nil())
+  for turn in 0..50_000 {
+    cycle = heap.push_new(0, 19)
+    heap.set_field(cycle, 0, heap.pop())
+    if turn % 50 == 0 { heap.pack(0, 1) }
+    if turn % 500 == 0 {
+      heap.push_new(0, 1999)
+      heap.pop()
+    }
+  }
+
+  // The list takes 2,000 words, and so does the large object.
+  expect heap.stats().capacity_words <= 16 * 4000
+}
+
 test "an object can be larger than the heap was" {
   var heap = Heap.new(Options { initial_words: each(0, 10) })
   expect heap.field_count(heap.push_new(0, 5000)) == 5000
