@@ -38,3 +38,40 @@ test "a short-lived object costs little, however much else is in a heap at its l
   // A merge walks the whole heap, so each object's share of them has to be a few words.
   expect heap.stats().merges * kept_words <= 256 * turns and heap.stats().traces == traces
 }
+
+test "a heap stays in proportion to what's reachable, whatever comes and goes around it" (
+  widths: Widths,
+  seed: u64,
+) {
+  set_time_limit(120s)
+  var rng = random.new(seed)
+  (link_fields, turns_per_link) = (1 + draw(edit rng, 6), 1 + draw(edit rng, 7))
+  (widest, turns_per_temporary) = (rng.below(3000), 4 + draw(edit rng, 8))
+  (cycle_fields, turns) = (draw(edit rng, 7), 10_000)
+  var heap = Heap.new(Options { initial_words: 256 }), list_words = 0
+  heap.push(Value.nil())  // A list that lasts.
+  heap.push(Value.nil())  // The latest short-lived object.
+
+  for turn in 0..turns {
+    if cycle_fields > 0 {
+      cycle = heap.push_new(0, cycle_fields)
+      heap.set_field(cycle, 0, heap.pop())
+    }
+
+    if turn % turns_per_temporary == 0 {
+      heap.push_new(0, widths.choose(edit rng, widest, turn, turns))
+      heap.set_local(1, heap.pop())
+    }
+
+    if turn % turns_per_link == 0 {
+      link = heap.push_new(0, link_fields)
+      heap.set_field(link, 0, heap.local(0))
+      heap.set_local(0, heap.pop())
+      list_words += link_fields + 1
+    }
+  }
+
+  // Doubling can leave a heap four times too large, and the gaps get as much again.
+  most_reachable = list_words + 2 * (widest + 1) + cycle_fields + 1
+  expect heap.stats().capacity_words <= 4 * 4 * max(256, most_reachable)
+}
