@@ -187,11 +187,25 @@ pub inline fn Space.allocate(edit self, size: BlockSize) -> Address? {
   claim @graph == old @graph
   claim if result is some(address) { @is_unclaimed(address, size) }
 
+  if size > max_small_size { return @allocate_large(size) }
   if @can_reuse(size) { return @reuse(size) }
 
   if size > @run_end - @run_start and not @start_run(size) { return none }
   address = @run_start
   @run_start += size
+  address
+}
+
+// A large object shares no run with small ones. Otherwise the two would alternate all along a long
+// gap, and the small ones that lasted would cut it into pieces that no larger object fits.
+fn Space.allocate_large(edit self, size: BlockSize) -> Address? {
+  claim @graph == old @graph
+  claim if result is some(address) { @is_unclaimed(address, size) }
+
+  if not @start_run(size) { return none }
+  address = @run_start
+  @run_start += size
+  @end_run()
   address
 }
 
