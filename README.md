@@ -44,9 +44,11 @@ A `Value` is nil, a 63-bit integer or a reference. Make one with `Value.nil()` o
 | `collect()` | Runs a full trace now |
 | `has(value)`, `count(object)`, `stats()` | Show what the heap is doing. A stuck count is none |
 
-`Heap.new` takes `Options { initial_words, max_words, batch_size }`. A word is 8 bytes, and an object takes one more than it has fields. The heap starts at 65,536 words, and can grow to 2^32 - 1 (32 GiB) unless you set `max_words` lower. The stack and the table are outside that limit.
+`Heap.new` takes `Options { initial_words, max_words, batch_size }`. A word is 8 bytes, and an object takes one more than it has fields. The heap starts at 65,536 words, and can grow to 2^32 - 1 (32 GiB) unless you set `max_words` lower. The stack, the table and the index of free blocks are outside that limit.
 
-When a new object finds no room, the heap runs a batch. If that leaves less than a quarter of the heap usable it runs a full trace, and if that leaves less than half it doubles. At `max_words` it only traces when the object doesn't fit, and then `push_new` and `pack` may fail with `OutOfMemory`. Objects never move, so with mixed sizes that can happen before every word is used: about 86% were, in a trial with objects of 1 to 500 words. It's worse when lasting objects are scattered among dead cycles. With `max_words: 1 << 23`, test/interpreter.stet is usually refused an object of over 400 words while only 55% are in use.
+The heap has a *budget*, which is how many words its objects may take before it looks for dead ones. When a new object is over that, or finds no room, the heap runs a batch. If less than a quarter of the budget is then free, in gaps that the object fits, it runs a full trace. If the trace leaves less than half of the budget free, the budget doubles. If the gaps that the object fits come to less than that half, the capacity grows by one budget, or by the object's size if that's more. So the two are equal unless short gaps have made the heap grow.
+
+Neither grows past `max_words`. One that's there only needs room for the one object, and if a trace doesn't find that, `push_new` and `pack` fail with `OutOfMemory`. Objects never move, so with mixed sizes that can happen before every word is used: about 86% were, in a trial with objects of 1 to 500 words. It's worse when lasting objects are scattered among dead cycles. With `max_words: 1 << 23`, test/interpreter.stet is usually refused an object of over 400 words while only 55% are in use.
 
 ## Speed
 The times are from test/load.stet, on one core of a small virtual machine, whose timings vary by up to a factor of two. These are its slower runs. Each includes the time in batches and traces.
@@ -66,7 +68,7 @@ test/interpreter.stet is a whole run: 40 million calls that each make three obje
 **Proved** of the real code, for any sequence of calls on a heap of any size:
 - An object that a local can reach, through any number of fields, is never freed. Its fields hold what you gave it, until `set_field` changes just the one that you name. No field ever points at a freed object.
 - Every count that isn't stuck equals the number of fields that point at its object, and `count` returns that number. Those include the fields of dead objects that haven't been freed yet.
-- Only `collect`, `push_new` and `pack` can run a full trace. The last two do so only when they've cleared the table and the new object fits no gap between the objects that are left, or the heap can still grow and the gaps that it fits add up to less than a quarter of it.
+- Only `collect`, `push_new` and `pack` can run a full trace. The last two do so only when they've cleared the table and there's still too little room, either in the budget or in the gaps that the new object fits. That's less than the object needs, or less than a quarter of the budget where there's room to grow. The budget starts at the heap's first size, and never goes down.
 - Pushing, popping and setting a local make just that change to the stack. They touch no count and free nothing.
 - After `clear_table`, each object that's left is held by a local or a field, or has a stuck count.
 - After `collect`, only reachable objects are left, and a count is stuck only if seven or more fields point at its object.
@@ -83,9 +85,11 @@ The claims are in deferred.stet. They're about a picture of the heap that only p
 - Between traces, a count sticks only when a seventh field points at its object.
 - A batch leaves dead cycles and objects with stuck counts alone.
 - A batch runs by itself when enough objects are parked, and not before unless the heap has filled up.
-- A full heap does trace when the batch recovered too little, and doubles just when the trace leaves less than half of it usable.
+- A full heap does trace when the batch recovered too little, and its budget and capacity grow just as described above.
+- The capacity stays within 16 times the most that was reachable, in the programs that tests/room.tests draws. Objects never move, so a program that sets out to leave short gaps can do worse.
+- Short-lived objects in a heap near its limit seldom cause a *merge*, which walks the whole heap to put its free words together.
 - No free word is lost, and an object is refused only if it fits in no gap between the reachable ones.
 - A stamp doesn't repeat within 65,536 objects.
-- The numbers of objects, batches and traces in `stats`.
+- The numbers of objects, batches, traces and merges in `stats`.
 
 **Checked at run time,** with a panic: a slot or a field that doesn't exist, an integer that needs more than 63 bits, and a freed object, as above.

@@ -24,8 +24,8 @@ pub type Words = Int where 0 <= it <= layout.max_words
 pub type BatchSize = Size where it >= 1
 
 pub data Options {
-  // The heap starts with the smaller of these two, and grows when a full trace leaves it over half
-  // full. The stack and the table are kept outside it.
+  // The heap starts with the smaller of these two, and grows when a full trace leaves too little
+  // room. The stack, the table and the index of free blocks are kept outside it.
   initial_words: Words = 1 << 16,
   max_words: Words = layout.max_words,
 
@@ -73,8 +73,9 @@ pub type Heap {
   // No field points at a freed object, and every count that isn't stuck is exact.
   claim @objects.is_valid()
 
-  // The heap is never larger than it was allowed to be.
+  // The heap is never larger than it was allowed to be, and its budget never goes down.
   claim @objects.space.capacity <= @options.max_words
+  claim every pub method { @objects.space.budget >= old @objects.space.budget }
   claim every pub method { @options == old @options }
 
   // An object that a local can reach is never freed, and keeps its fields. `set_field` frees
@@ -109,6 +110,7 @@ spec fn Heap.keeps(self, before: Heap) -> Bool {
 
 pub fn Heap.new(options: Options = Options {}) -> Heap {
   claim result.options == options and result.graph() == Graph.empty() and result.stack_size() == 0
+  claim result.objects.space.budget == min(options.initial_words, options.max_words)
 
   objects = Objects.new(min(options.initial_words, options.max_words))
   Heap { options, objects, table_limit: options.batch_size }
@@ -360,7 +362,11 @@ inline fn Heap.allocate(edit self, size: Int) -> Address fails OutOfMemory {
 
   @objects.finish_release()
   if @objects.parked_count() >= @table_limit { @clear_table() }
-  @objects.space.allocate(size) else @allocate_when_full(size)
+  if @objects.space.can_afford(size) and @objects.space.allocate(size) is some(address) {
+    return address
+  }
+
+  @allocate_when_full(size)
 }
 
 // Tries the cheapest remedy first: a batch, then a full trace, and then a larger heap.
@@ -371,16 +377,17 @@ fn Heap.allocate_when_full(edit self, size: Int) -> Address fails OutOfMemory {
   if size > @options.max_words { fail @out_of_memory(size) }
 
   // Each of these calls scans the stack, so a small heap under a deep stack would be slow.
-  @grow_to(@locals.size)
+  @raise_budget(@locals.size)
 
   if not @batch_makes_room(size) {
     @collect()
 
-    // Half of the heap has to be free, or the next trace would come too soon to pay for itself.
-    capacity = @objects.space.capacity
-    if not @objects.space.has_room(size, max(size, capacity / 2)) {
-      @grow_to(2 * max(size, capacity))
-    }
+    // Half of the budget has to be free, and in gaps that the object fits, or the next trace would
+    // come too soon to pay for itself. Short gaps only add capacity, so dead cycles get no more.
+    (capacity, budget) = (@objects.space.capacity, @objects.space.budget)
+    (wanted, step) = (max(size, budget / 2), max(size, budget))
+    if not @objects.space.has_room(size, wanted) { @grow_to(capacity + step) }
+    if not @objects.space.can_afford(wanted) { @raise_budget(2 * step) }
   }
 
   @objects.space.allocate(size) else fail @out_of_memory(size)
@@ -395,7 +402,15 @@ fn Heap.batch_makes_room(edit self, size: Size) -> Bool {
   @clear_table()
   proof room_is_unused(@objects.space, size)
   edit space = @objects.space
-  wanted = room_wanted(size, space.capacity, @options.max_words)
+
+  // A limit that can't grow settles for the one object, since the heap would otherwise trace over
+  // and over for as long as it was mostly live.
+  quarter = max(size, space.budget / 4)
+  if not space.can_afford(if space.budget < @options.max_words { quarter } else { size }) {
+    return false
+  }
+
+  wanted = if space.capacity < @options.max_words { quarter } else { size }
   if space.capacity - space.used < wanted { return false }
   if space.has_room(size, wanted) { return true }
 
@@ -409,24 +424,26 @@ fn Heap.batch_makes_room(edit self, size: Size) -> Bool {
   space.has_room(size, wanted)
 }
 
-// The table has been cleared, and there's still no gap that the object fits. Or the heap can grow,
-// and the gaps that it fits add up to less than a quarter of it.
+// The table has been cleared, and the object still fits no gap, or doesn't fit the budget. Or the
+// gaps that it fits, or what's left of the budget, are under a quarter of the budget and can grow.
 spec fn recovered_too_little(objects: Objects, locals: [Value], size: Int, max_words: Int) -> Bool {
-  capacity = objects.space.capacity
+  (capacity, budget) = (objects.space.capacity, objects.space.budget)
   room = objects.graph().room_for(size, capacity)
+  unspent = budget - objects.graph().sizes.sum()
   objects.frees_all_at_zero(locals)
-    and (room < size or (capacity < max_words and room < capacity / 4))
-}
-
-// How many words a batch has to leave free. A heap that can't grow settles for the one object,
-// since it would otherwise trace over and over for as long as it was mostly live.
-fn room_wanted(size: Size, capacity: Words, max_words: Words) -> Size {
-  if capacity < max_words { max(size, capacity / 4) } else { size }
+    and (min(room, unspent) < size
+      or (capacity < max_words and room < budget / 4)
+      or (budget < max_words and unspent < budget / 4))
 }
 
 fn Heap.grow_to(edit self, words: Size) {
   capacity = min(words, @options.max_words)
   if capacity > @objects.space.capacity { @objects.space.grow_to(capacity) }
+}
+
+fn Heap.raise_budget(edit self, words: Size) {
+  budget = min(words, @options.max_words)
+  if budget > @objects.space.budget { @objects.space.raise_budget(budget) }
 }
 
 fn Heap.out_of_memory(self, needed_words: Int) -> OutOfMemory {

@@ -54,7 +54,8 @@ spec fn are_valid(graph: Graph, table: [u32], overwritten: Value) -> Bool {
 }
 
 pub fn Objects.new(capacity: Address) -> Objects {
-  claim result.is_valid() and result.graph() == Graph.empty() and result.space.capacity == capacity
+  claim result.is_valid() and result.graph() == Graph.empty()
+  claim result.space.capacity == capacity and result.space.budget == capacity
 
   proof empty_is_valid()
   Objects { space: Space.new(capacity) }

@@ -38,6 +38,11 @@ pub type Space {
   pub readonly capacity: Address,
   pub readonly used: Int = 0,
 
+  // How many words may be in use before the heap counts as full. This is less than the capacity
+  // once that has grown because the gaps were too short. Dead cycles would otherwise fill the new
+  // words too, and the lasting objects among them would leave no long gap there either.
+  pub readonly budget: Address,
+
   // The free run that blocks are cut from when no small block has the right size.
   run_start: Address = 0,
   run_end: Address = 0,
@@ -55,6 +60,8 @@ pub type Space {
   blocks: ProofOnly<List<Int>> = proof_only(for_each_address(0)),
   lists: ProofOnly<List<List<Address>>> = proof_only(no_lists()),
 }
+  claim @budget <= @capacity
+
   // No word is in two of an object, a free block and the run.
   claim @run_start <= @run_end <= @words.size <= @capacity
   claim objects_are_blocks(@graph.sizes, @blocks) and are_apart(@blocks, @words.size)
@@ -88,9 +95,9 @@ pub spec fn Space.has_small_block(self, size: Int) -> Bool {
 }
 
 pub fn Space.new(capacity: Address) -> Space {
-  claim result.graph == Graph.empty() and result.capacity == capacity
+  claim result.graph == Graph.empty() and result.capacity == capacity and result.budget == capacity
 
-  Space { capacity }
+  Space { capacity, budget: capacity }
 }
 
 pub fn Space.grow_to(edit self, capacity: Address) {
@@ -98,6 +105,16 @@ pub fn Space.grow_to(edit self, capacity: Address) {
 
   @capacity = capacity
 }
+
+pub fn Space.raise_budget(edit self, budget: Address) {
+  require budget >= @budget
+
+  @capacity = max(@capacity, budget)
+  @budget = budget
+}
+
+// Whether this many more words could be used within the budget.
+pub inline fn Space.can_afford(self, words: Int) -> Bool { @used + words <= @budget }
 
 // Reads any word as a header. It's only a valid one if an object starts there.
 pub inline fn Space.header(self, address: Address) -> Header {

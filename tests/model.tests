@@ -10,6 +10,7 @@ type ModelObject { tag: u8, fields: List<Value>, is_stuck: Bool = false }
 // The heap's references serve as the objects' names.
 type Model {
   batch_size: Int,
+  budget: Int,
   locals: List<Value> = [],
   objects: Map<Value, ModelObject> = Map(),
 
@@ -85,16 +86,25 @@ fn Model.room_for(self, size: Int, capacity: Int) -> Int {
   gaps.filter(gap => gap >= size).sum()
 }
 
+fn Model.used_words(self) -> Int { @objects.values().sum(object => 1 + object.fields.size) }
+
 // What a full heap does, as the README has it. Returns how many traces ran, and the new capacity.
 fn Model.make_room(edit self, size: Int, capacity_before: Int, max_words: Int) -> (Int, Int) {
-  capacity = max(capacity_before, min(@locals.size, max_words))
+  @budget = max(@budget, min(@locals.size, max_words))
+  var capacity = max(capacity_before, @budget)
   @batch()
-  room = @room_for(size, capacity)
-  if room > 0 and (room >= capacity / 4 or capacity == max_words) { return (0, capacity) }
+  (room, unspent) = (@room_for(size, capacity), @budget - @used_words())
+  has_gaps = room > 0 and (room >= @budget / 4 or capacity == max_words)
+  has_budget = unspent >= size and (unspent >= @budget / 4 or @budget == max_words)
+  if has_gaps and has_budget { return (0, capacity) }
 
   @full_trace()
-  if @room_for(size, capacity) >= max(1, capacity / 2) { return (1, capacity) }
-  (1, min(2 * max(size, capacity), max_words))
+  if @room_for(size, capacity) < max(1, @budget / 2) { capacity += max(size, @budget) }
+  if @budget - @used_words() < max(size, @budget / 2) {
+    @budget = min(2 * max(size, @budget), max_words)
+  }
+
+  (1, min(max(capacity, @budget), max_words))
 }
 
 // A step's numbers choose among the slots, the fields or the values that exist at that point.
@@ -114,7 +124,8 @@ type Step =
 type Run { options: Options, heap: Heap, model: Model, words_made: Int = 0 }
 
 fn Run.new(options: Options) -> Run {
-  model = Model { batch_size: options.batch_size, parked_limit: options.batch_size }
+  budget = min(options.initial_words, options.max_words)
+  model = Model { batch_size: options.batch_size, budget, parked_limit: options.batch_size }
   Run { options, heap: Heap.new(options), model }
 }
 
@@ -143,11 +154,13 @@ fn Run.make(edit self, tag: u8, field_count: Int, is_packed: Bool) {
   is_due = @model.parked.size >= @model.parked_limit
   if is_due { @model.batch() }
 
-  // A batch also runs if there's no room, but there must be until the heap has been filled once.
+  // A batch also runs if the budget is spent or there's no room, but there must be room until the
+  // heap has been filled once.
   @words_made += size
   was_full = batches > Int(is_due)
   expect batches == Int(is_due) + Int(was_full)
-  expect not was_full or @words_made > before.capacity_words
+  is_over_budget = @model.used_words() + size > @model.budget
+  expect not was_full or is_over_budget or @words_made > before.capacity_words
   (traces, capacity) = if was_full {
     @model.make_room(size, before.capacity_words, @options.max_words)
   } else {
