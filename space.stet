@@ -267,7 +267,7 @@ inline fn Space.erase_object(edit self, address: Address, size: Size) {
 }
 
 // Whether the free blocks that could each hold `size` words add up to `total` words or more. It
-// leaves out the current run, which is empty after a sweep or an `allocate` that found no room.
+// leaves out the current run, which is empty after a sweep or `join_small_blocks`.
 pub fn Space.has_room(self, size: Address, total: Size) -> Bool {
   claim result == (@listed_room(size) >= total)
 
@@ -383,11 +383,12 @@ pub fn Space.sweep(edit self, frees_unmarked: Bool) -> Int {
   freed
 }
 
-// Joins the blocks at the front of each small list to their neighbors. That does most of what
-// `merge` would if the lists are short, and visits no object.
+// Joins the run and the blocks at the front of each small list to their neighbors. That does most
+// of what `merge` would if the lists are short, and visits no object.
 pub fn Space.join_small_blocks(edit self) {
   claim @graph == old @graph
 
+  @end_run()
   limit = @words.size / words_per_joined_block
   for size in 1..=max_small_size {
     for _ in 0..limit {

@@ -61,6 +61,14 @@ test "small blocks can be joined without a sweep" {
   expect space.place(50) == 0
 }
 
+test "what's left of the run is joined too" {
+  var space = Space.new(1006)
+  for size in [1000, 4] { _ = space.place(size) }
+  space.free(1000, 4)
+  space.join_small_blocks()
+  expect space.has_room(6, 6)
+}
+
 type Capacity = Int where 0 <= it <= 600
 type StepSize = Int where 1 <= it <= 70
 type Step = allocate(StepSize) | free(u8) | join | merge

@@ -19,10 +19,7 @@ fn Widths.choose(self, edit rng: random.Rng, widest: Int, turn: Int, turns: Int)
   }
 }
 
-test "a short-lived object costs little, however much else is in a heap at its limit" (
-  widths: Widths,
-  seed: u64,
-) {
+fn churn_at_the_limit(widths: Widths, seed: u64) {
   var rng = random.new(seed)
   (kept_words, widest, turns) = (200_000, 1 + draw(edit rng, 9), 1500)
   var heap = Heap.new(Options { max_words: kept_words + rng.between(3, 12) * (widest + 1) })
@@ -37,6 +34,17 @@ test "a short-lived object costs little, however much else is in a heap at its l
 
   // A merge walks the whole heap, so each object's share of them has to be a few words.
   expect heap.stats().merges * kept_words <= 256 * turns and heap.stats().traces == traces
+}
+
+test "a short-lived object costs little, however much else is in a heap at its limit" (
+  widths: Widths,
+  seed: u64,
+) {
+  churn_at_the_limit(widths, seed)
+}
+
+test "it still costs little if the budget is spent partway through a run" {
+  churn_at_the_limit(:at_random, 4964708191479056194)
 }
 
 test "a heap stays in proportion to what's reachable, whatever comes and goes around it" (
