@@ -4,6 +4,7 @@
 - **How little is "too little"?** The spec gives no number. The question is only asked when a new object finds no room, or is over the heap's budget (see README.md). Clearing the table then has to leave a quarter of the budget free, in pieces that the object fits. A heap that can't grow any more only needs room for that one object.
 - **Whose stack is scanned?** A package can't see Stet's own variables, so the heap has a stack of locals for the interpreter to use. A "local variable" is a slot on that stack.
 - **Should a reference be tied to its heap?** It isn't. Two heaps that start the same way give out the same references, so one that's given to the wrong heap reads that heap's object, with no panic. A check would need the caller to give each heap an id, which would take some of the stamp's bits.
+- **Is a 16-bit stamp enough to catch a freed object?** A steady loop reuses addresses in a fixed order, so it's fooled more often than one time in 65,536. In one such loop a stale reference passed about one check in 550, starting 65,536 objects later. A longer stamp would take bits from the address or the tag.
 - **Should a heap at `max_words` give up sooner?** It never refuses an object that fits. So when it's nearly all live, a program that makes dead cycles gets a full trace each time that it fills the few free words. The alternative is an early `OutOfMemory`.
 - **May objects move?** They don't, so a heap at `max_words` can refuse a large object while much of it is free in short gaps. Compacting would cure that, but would invalidate each `Value` that's held off the heap's stack.
 

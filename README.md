@@ -48,7 +48,9 @@ A `Value` is nil, a 63-bit integer or a reference. Make one with `Value.nil()` o
 
 The heap has a *budget*, which is how many words its objects may take before it looks for dead ones. When a new object is over that, or finds no room, the heap runs a batch. If less than a quarter of the budget is then free, in gaps that the object fits, it runs a full trace. If the trace leaves less than half of the budget free, the budget doubles. If the gaps that the object fits come to less than that half, the capacity grows by one budget, or by the object's size if that's more. So the two are equal unless short gaps have made the heap grow.
 
-Neither grows past `max_words`. One that's there only needs room for the one object, and if a trace doesn't find that, `push_new` and `pack` fail with `OutOfMemory`. Objects never move, so with mixed sizes that can happen before every word is used: about 86% were, in a trial with objects of 1 to 500 words. It's worse when lasting objects are scattered among dead cycles. With `max_words: 1 << 23`, test/interpreter.stet is usually refused an object of over 400 words while only 55% are in use.
+Neither grows past `max_words`. One that's there only needs room for the one object, and if a trace doesn't find that, `push_new` and `pack` fail with `OutOfMemory`.
+
+**Leave some slack under `max_words`.** Objects never move, so a large one can be refused while many words are free in short gaps. A heap where every other small object had died refused 354 words while it was half empty. And a heap that's nearly all live runs a full trace each time that dead cycles fill the rest.
 
 ## Speed
 The times are from test/load.stet, on one core of a small virtual machine, whose timings vary by up to a factor of two. These are its slower runs. Each includes the time in batches and traces.
@@ -60,9 +62,9 @@ The times are from test/load.stet, on one core of a small virtual machine, whose
 | Make and drop an object that's in a cycle | 16 ns |
 | Make, visit and free a node of a tree with 131,071 of them | 25 ns |
 | Make, trace and free a link of a list with 10 million | 50 ns |
-| Replace one of 100,000 objects of mixed sizes, at random | 85 ns |
+| Replace one of 100,000 objects of mixed sizes, at random | 100 ns |
 
-test/interpreter.stet is a whole run: 40 million calls that each make three objects, beside 37 MB of objects that stay. It takes 3.6 to 5 s, including the interpreter's own work, and peaks at 176 MB. Most of that memory is dead cycles, which wait until the heap fills up. With `max_words: 1 << 24` it peaks at 137 MB, and is about 5% slower.
+test/interpreter.stet is a whole run: 40 million calls that each make three objects, beside 37 MB of objects that stay. It takes 3.6 to 5 s, including the interpreter's own work, and peaks at 137 MB. Most of that memory is dead cycles, which wait until the budget is spent. With `max_words: 1 << 23` it peaks at 70 MB, and is about a quarter slower.
 
 ## What's proved, tested and checked
 **Proved** of the real code, for any sequence of calls on a heap of any size:
