@@ -54,19 +54,39 @@ fn field_count_in(note: u64) -> FieldCount { Int(note >> 32) }
 
 fn next_in(note: u64) -> Address { Int(u32.wrap(note)) }
 
+pub spec fn is_ready(start: Graph, table: [u32]) -> Bool {
+  start.is_whole()
+    and is_sound(start.headers, start.fields, [])
+    and table_is_exact(start.headers, table)
+}
+
+// No marked object has been freed, and every other one whose count was zero has.
+pub spec fn is_finished(graph: Graph, start: Graph) -> Bool {
+  graph.is_whole()
+    and is_sound(graph.headers, graph.fields, [])
+    and graph.is_part_of(start)
+    and table_is_exact(graph.headers, [])
+    and every a in 0..address_count { graph.headers[a].is_marked == start.headers[a].is_marked }
+}
+
 // The objects that locals hold have to be marked. This unparks the rest of the table, and returns
 // how many objects it freed.
 pub fn free_dead(edit space: Space, table: [u32]) -> Int {
-  spec start = (old space).graph
-  proved require start.is_whole() and is_sound(start.headers, start.fields, [])
-  proved require table_is_exact(start.headers, table)
-  claim space.graph.is_whole() and is_sound(space.graph.headers, space.graph.fields, [])
+  proved require is_ready(space.graph, table)
+  claim is_finished(space.graph, (old space).graph)
 
-  // No marked object is freed, and every other one whose count is zero is.
-  claim space.graph.is_part_of(start) and table_is_exact(space.graph.headers, [])
-  claim every a in 0..address_count {
-    space.graph.headers[a].is_marked == start.headers[a].is_marked
+  // A heap that tracks nothing gets its own copy of the loops, as the test would cost it 5%.
+  if space.has_ever_tracked {
+    free_table(edit space, table, may_be_tracked: true)
+  } else {
+    free_table(edit space, table, may_be_tracked: false)
   }
+}
+
+inline fn free_table(edit space: Space, table: [u32], may_be_tracked: Bool) -> Int {
+  spec start = (old space).graph
+  proved require is_ready(start, table)
+  claim is_finished(space.graph, start)
 
   var freed = table.size
 
@@ -78,15 +98,15 @@ pub fn free_dead(edit space: Space, table: [u32]) -> Int {
     proof take_turn(space.graph, start, table, at)
     header = space.header(address)
     if header.is_dead_leaf() {
-      space.free(address, header.size())
+      space.free(address, header.size(), may_be_tracked)
     } else if header.is_dead() {
       var dead = DeadList {}
-      free_holder(edit space, address, header.field_count(), edit dead, progress)
+      free_holder(edit space, address, header.field_count(), edit dead, may_be_tracked, progress)
       while dead.pop(space, progress) is some((orphan, field_count)) {
         // The fields of the objects on the dead list are still counted.
         invariant is_midway(space.graph, [], dead.addresses, progress)
 
-        free_holder(edit space, orphan, field_count, edit dead, progress)
+        free_holder(edit space, orphan, field_count, edit dead, may_be_tracked, progress)
         freed += 1
       }
     } else {
@@ -104,6 +124,7 @@ inline fn free_holder(
   address: Address,
   field_count: FieldCount,
   edit dead: DeadList,
+  may_be_tracked: Bool,
   progress: ProofOnly<Progress>,
 ) {
   proved require is_releasing(space.graph, address, 0, dead.addresses, progress)
@@ -115,7 +136,7 @@ inline fn free_holder(
     (second, first) = (space.field(address, 1), space.field(address, 0))
     release(edit space, first, edit dead, proof_only((address, 0)), progress)
     release(edit space, second, edit dead, proof_only((address, 1)), progress)
-    space.free(address, 3)
+    space.free(address, 3, may_be_tracked)
     return
   }
 
@@ -127,7 +148,7 @@ inline fn free_holder(
     release(edit space, value, edit dead, proof_only((address, index)), progress)
   }
 
-  space.free(address, field_count + 1)
+  space.free(address, field_count + 1, may_be_tracked)
 }
 
 // Stops counting a field of a dead object. For proofs, `field` is its holder and its index.

@@ -7,6 +7,7 @@
 
 part proofs/space, proofs/room
 
+import bitset { BitSet }
 import sorted { Entry, SortedMap }
 import ./graph {
   Graph, address_count, end_before, for_each_address, nils, no_header, room_before, usable,
@@ -53,6 +54,12 @@ pub type Space {
   // The other free blocks, by `block_key`. A SortedSet would do, but it has no claims. Each has its
   // size in its first and last words, so that a neighbor can find it.
   sorted_blocks: SortedMap<u64, ()> = SortedMap.new(),
+
+  // The addresses of the objects whose freeing has to be reported, and those of them that have been
+  // freed since the last report. A header has no bit to spare for this.
+  tracked: BitSet = BitSet.new(),
+  unreported: List<u32> = [],
+  pub readonly has_ever_tracked: Bool = false,
 
   // For proofs: the objects, the size of the object or the listed free block that starts at each
   // address, and the blocks on each small list, oldest first.
@@ -246,16 +253,16 @@ pub inline fn Space.reuse(edit self, size: BlockSize) -> Address {
   address
 }
 
-// Takes back an object's words.
-pub inline fn Space.free(edit self, address: Address, size: Size) {
+// Takes back an object's words. A caller that knows it isn't tracked can save the test for that.
+pub inline fn Space.free(edit self, address: Address, size: Size, may_be_tracked: Bool = true) {
   proved require size > 0 and @graph.sizes[address] == size
   claim @graph == (old @graph).without(address)
 
-  @erase_object(address, size)
+  @erase_object(address, size, may_be_tracked)
   if size <= max_small_size { @add_block(address, size) } else { @join_block(address, size) }
 }
 
-inline fn Space.erase_object(edit self, address: Address, size: Size) {
+inline fn Space.erase_object(edit self, address: Address, size: Size, may_be_tracked: Bool) {
   proved require size > 0 and @graph.sizes[address] == size
   claim @graph == (old @graph).without(address) and @is_unclaimed(address, size)
   claim @blocks == (old @blocks).with_item_at(address, 0) and @words.size == old @words.size
@@ -264,6 +271,20 @@ inline fn Space.erase_object(edit self, address: Address, size: Size) {
   @used -= size
   @graph = proof_only(@graph.without(address))
   @blocks = proof_only(@blocks.with_item_at(address, 0))
+  if may_be_tracked and @tracked.has(address) { @unreported.push(u32(address)) }
+}
+
+// Has `report_freed` give this object's address once it has been freed.
+pub fn Space.track(edit self, address: Address) {
+  @tracked.add(address)
+  @has_ever_tracked = true
+}
+
+// The addresses of the tracked objects that have been freed since the last call. This has to be
+// called before a new object can take one of them.
+pub fn Space.report_freed(edit self) -> List<u32> {
+  for address in @unreported { @tracked.remove(address) }
+  replace(edit @unreported, [])
 }
 
 // Whether the free blocks that could each hold `size` words add up to `total` words or more. It
@@ -360,7 +381,7 @@ pub fn Space.sweep(edit self, frees_unmarked: Bool) -> Int {
       if gap_start < address { @add_block(gap_start, address - gap_start) }
       gap_start = address + size
     } else {
-      @erase_object(address, size)
+      @erase_object(address, size, may_be_tracked: true)
       freed += 1
     }
 

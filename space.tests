@@ -69,6 +69,23 @@ test "what's left of the run is joined too" {
   expect space.has_room(6, 6)
 }
 
+test "a tracked object is reported once it's freed, and the next one at its address isn't" {
+  size = each(3, 40)
+  var space = Space.new(1000)
+  for _ in 0..3 { _ = space.place(size) }
+  for address in [size, size, 2 * size] { space.track(address) }
+  expect space.report_freed().is_empty()
+
+  for address in [0, 2 * size] { space.set_header(address, space.header(address).marked()) }
+  if each(true, false) { space.free(size, size) } else { _ = space.sweep(frees_unmarked: true) }
+  space.merge()
+  expect space.report_freed() == [u32(size)] and space.report_freed().is_empty()
+
+  expect space.place(size) == size
+  space.free(size, size)
+  expect space.report_freed().is_empty()
+}
+
 type Capacity = Int where 0 <= it <= 600
 type StepSize = Int where 1 <= it <= 70
 type Step = allocate(StepSize) | free(u8) | join | merge
