@@ -14,6 +14,7 @@ import ./objects { Objects }
 import ./routes { is_left_from, is_reachable, keeps_reachable }
 import ./space { room_is_unused }
 import ./stack { Stack }
+import ./watches { Watches }
 
 pub type Value = layout.Value
 pub type Int63 = layout.Int63
@@ -42,7 +43,9 @@ pub data Stats {
   freed_by_batches: Int,
   traces: Int,
   freed_by_traces: Int,
-  merges: Int,  // Walks over the whole heap, just to put its free words together.
+  merges: Int,   // Walks over the whole heap, just to put its free words together.
+  watched: Int,  // Objects that have a watch.
+  notices: Int,  // Numbers that are waiting for `take_notice`.
 }
 
 // There's no stretch of `needed_words` that's free. Objects never move, so that can happen while
@@ -60,6 +63,7 @@ pub type Heap {
   options: Options,
   objects: Objects,
   locals: Stack = Stack.new(),
+  watches: Watches = Watches.new(),
 
   // How many objects have to be parked for the next allocation to run a batch.
   table_limit: Int,
@@ -253,6 +257,23 @@ pub fn Heap.count(self, object: Value) -> Size? {
   @objects.count(object)
 }
 
+// Has the number join the queue of notices when the object is freed. This replaces any watch that
+// the object has. It and `unwatch` panic if they're given anything but a live object.
+pub fn Heap.watch(edit self, object: Value, number: Int63) {
+  address = @objects.checked_address(object)
+  @objects.space.track(address)
+  @watches.add(address, number)
+}
+
+// Cancels the object's watch, and returns whether it had one.
+pub fn Heap.unwatch(edit self, object: Value) -> ignorable Bool {
+  @watches.cancel(@objects.checked_address(object))
+}
+
+// Takes the first number in the queue of notices. Those from one batch or one trace are in the
+// order of their watches, newest first.
+pub fn Heap.take_notice(edit self) -> Int63? { @watches.take_notice() }
+
 pub fn Heap.stats(self) -> Stats {
   claim result.used_words == @graph().sizes.sum()
   claim 0 <= result.used_words <= result.capacity_words <= @options.max_words
@@ -267,6 +288,8 @@ pub fn Heap.stats(self) -> Stats {
     traces: @traces,
     freed_by_traces: @freed_by_traces,
     merges: @merges,
+    watched: @watches.watched_count(),
+    notices: @watches.notice_count(),
   }
 }
 
@@ -277,6 +300,7 @@ pub fn Heap.clear_table(edit self) {
   claim @is_left_from(old self)
 
   @freed_by_batches += @objects.clear_table(@locals.values())
+  @watches.notify(@objects.space.report_freed())
   @batches += 1
   @schedule_batch()
 }
@@ -288,6 +312,7 @@ pub fn Heap.collect(edit self) {
   claim @is_left_from(old self)
 
   @freed_by_traces += @objects.full_trace(@locals.values())
+  @watches.notify(@objects.space.report_freed())
   @traces += 1
   @schedule_batch()
 }

@@ -134,6 +134,14 @@ pub inline fn Objects.checked_header(self, object: Value) -> Header {
   @space.header(object.address())
 }
 
+pub fn Objects.checked_address(self, object: Value) -> Address {
+  proved require @graph().has_no_notes()
+  claim is_live(@graph().headers, object) and result == object.address()
+
+  if not @has(object) { panic(not_an_object) }
+  object.address()
+}
+
 // The number of fields that point at the object, or none if its count is stuck.
 pub fn Objects.count(self, object: Value) -> Size? {
   proved require @is_valid()

@@ -6,6 +6,7 @@ import random
 import ../deferred { Heap, Options, Value }
 
 type ModelObject { tag: u8, fields: List<Value>, is_stuck: Bool = false }
+type ModelWatch { object: Value, number: Int }
 
 // The heap's references serve as the objects' names.
 type Model {
@@ -13,6 +14,8 @@ type Model {
   budget: Int,
   locals: List<Value> = [],
   objects: Map<Value, ModelObject> = Map(),
+  watches: List<ModelWatch> = [],  // Oldest first.
+  notices: List<Int> = [],
 
   // These only decide when a batch is due, and not what it frees.
   parked: Set<Value> = Set(),
@@ -56,6 +59,22 @@ fn Model.reachable(self) -> List<Value> {
   found
 }
 
+// Returns whether the object had a watch.
+fn Model.unwatch(edit self, object: Value) -> ignorable Bool {
+  had_one = @watches.any(watch => watch.object == object)
+  @watches.retain(watch => watch.object != object)
+  had_one
+}
+
+// Looks at every watch, at the end of a batch or a trace.
+fn Model.notice_freed(edit self) {
+  for watch in reverse @watches {
+    if not @objects.has(watch.object) { @notices.push(watch.number) }
+  }
+
+  @watches.retain(watch => @objects.has(watch.object))
+}
+
 fn Model.batch(edit self) {
   loop {
     dead = @objects.keys().filter(name => @count(name) == 0 and not @locals.has(name))
@@ -63,6 +82,7 @@ fn Model.batch(edit self) {
     @objects.retain((name, _) => not dead.has(name))
   }
 
+  @notice_freed()
   @schedule_batch()
 }
 
@@ -70,6 +90,7 @@ fn Model.full_trace(edit self) {
   live = @reachable()
   @objects.retain((name, _) => live.has(name))
   for name in live { @objects[name].is_stuck = @fields_pointing_at(name) >= 7 }
+  @notice_freed()
   @schedule_batch()
 }
 
@@ -118,6 +139,9 @@ type Step =
   | set_field(u8, u8, u8)
   | share(u8)
   | pack_wide(u8, u8)
+  | watch(u8, i8)
+  | unwatch(u8)
+  | take_notice
   | clear_table
   | collect
 
@@ -219,6 +243,20 @@ fn Run.step(edit self, step: Step) {
       @push(@value(pick))
       @make(pick, 4 * Int(width) + 1, true)
     }
+    :watch(pick, number) => if @value(pick).is_object() {
+      object = @value(pick)
+      @heap.watch(object, number)
+      @model.unwatch(object)
+      @model.watches.push(ModelWatch { object, number })
+    }
+    :unwatch(pick) => if @value(pick).is_object() {
+      object = @value(pick)
+      expect @heap.unwatch(object) == @model.unwatch(object)
+    }
+    :take_notice => {
+      expect @heap.take_notice() == @model.notices.first()
+      if not @model.notices.is_empty() { _ = @model.notices.remove(0) }
+    }
     :clear_table => {
       @heap.clear_table()
       @model.batch()
@@ -257,6 +295,7 @@ fn Run.step_and_compare(edit self, step: Step) {
   stats = @heap.stats()
   expect stats.objects == @model.objects.size and stats.capacity_words <= @options.max_words
   expect stats.used_words == stats.capacity_words - @model.room_for(1, stats.capacity_words)
+  expect stats.watched == @model.watches.size and stats.notices == @model.notices.size
 }
 
 type SmallBatch = Int where 1 <= it <= 12
@@ -300,6 +339,29 @@ test "a long run in a roomy heap runs each batch just when the plain version doe
   var rng = random.new(seed)
   var run = Run.new(Options { batch_size: rng.between(1, 12) })
   for _ in 0..200 { run.step_and_compare(random_step(edit rng)) }
+}
+
+fn random_tracking_step(edit rng: random.Rng) -> Step {
+  [a, b] = rng.bytes(2) else panic("two bytes were asked for")
+  match rng.below(20) {
+    0..=3 => :watch(a, i8.wrap(b))
+    4 => :unwatch(a)
+    5..=6 => :take_notice
+    else => random_step(edit rng)
+  }
+}
+
+test "a long run with watches gives the plain version's notices" (seed: u64) {
+  var rng = random.new(seed)
+  max_words = rng.between(20, 160)
+  var run = Run.new(Options { initial_words: 16, max_words, batch_size: rng.between(1, 30) })
+  for _ in 0..300 { run.step_and_compare(random_tracking_step(edit rng)) }
+
+  // At shutdown, every watch that's left gives its notice.
+  run.step_and_compare(:pop_to(0))
+  run.step_and_compare(:collect)
+  expect run.heap.stats().watched == 0
+  for _ in 0..=run.model.notices.size { run.step(:take_notice) }
 }
 
 test "wide objects in a heap of thousands of words give what the plain version does" (seed: u64) {
