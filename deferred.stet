@@ -12,9 +12,10 @@ import ./graph { Graph, nils }
 import ./layout { Address, stuck_count }
 import ./objects { Objects }
 import ./routes { is_left_from, is_reachable, keeps_reachable }
-import ./space { room_is_unused }
+import ./space { Space, room_is_unused }
 import ./stack { Stack }
 import ./watches { Watches }
+import ./weak { WeakTable }
 
 pub type Value = layout.Value
 pub type Int63 = layout.Int63
@@ -26,7 +27,8 @@ pub type BatchSize = Size where it >= 1
 
 pub data Options {
   // The heap starts with the smaller of these two, and grows when a full trace leaves too little
-  // room. The stack, the table and the index of free blocks are kept outside it.
+  // room. The stack, the table and the index of free blocks are kept outside it, and so are the
+  // watches, the notices and the index of weak references.
   initial_words: Words = 1 << 16,
   max_words: Words = layout.max_words,
 
@@ -63,6 +65,7 @@ pub type Heap {
   options: Options,
   objects: Objects,
   locals: Stack = Stack.new(),
+  weak: WeakTable = WeakTable.new(),
   watches: Watches = Watches.new(),
 
   // How many objects have to be parked for the next allocation to run a batch.
@@ -89,7 +92,9 @@ pub type Heap {
   }
 
   // Apart from `collect`, only making an object can start a full trace.
-  claim every pub method except [collect, push_new, pack] { Objects.full_trace never called }
+  claim every pub method except [collect, push_new, pack, make_weak] {
+    Objects.full_trace never called
+  }
 
 spec fn Heap.graph(self) -> Graph { @objects.graph() }
 
@@ -216,6 +221,37 @@ pub inline fn Heap.pack(edit self, tag: u8, field_count: Size) -> ignorable Valu
   object
 }
 
+// Replaces the top local with a new weak reference to it, and returns that. It's an object with no
+// fields. If there's no room, the stack is left as it was. It panics unless the local is a live
+// object.
+pub fn Heap.make_weak(edit self, tag: u8) -> ignorable Value fails OutOfMemory {
+  require @stack_size() > 0
+  claim before Objects.full_trace { last Heap.batch_makes_room returned false }
+  claim before Objects.full_trace(objects, roots) {
+    recovered_too_little(objects, roots, 1, old @options.max_words)
+  }
+
+  target = @peek()
+  target_address = @objects.checked_address(target)
+  weak = @make_empty(tag, 0)
+  @objects.space.track(target_address)
+  @objects.space.track(weak.address())
+  @weak.add(weak.address(), target)
+  @locals.set(@locals.size - 1, weak)
+  weak
+}
+
+// Whether the value is a weak reference that hasn't been freed, whatever has become of its target.
+pub fn Heap.is_weak(self, value: Value) -> Bool {
+  @has(value) and @weak.get(value.address()) is not none
+}
+
+// The weak reference's target, or nil if that has been freed. Push it to keep it. This panics if
+// it's given anything but a live weak reference.
+pub fn Heap.read_weak(self, weak: Value) -> Value {
+  @weak.get(@objects.checked_address(weak)) else panic("not a weak reference")
+}
+
 // Whether the value refers to an object that hasn't been freed. It can be fooled if that address
 // has gone to an object with the same tag, made a multiple of 65,536 objects later.
 pub fn Heap.has(self, value: Value) -> Bool {
@@ -300,7 +336,7 @@ pub fn Heap.clear_table(edit self) {
   claim @is_left_from(old self)
 
   @freed_by_batches += @objects.clear_table(@locals.values())
-  @watches.notify(@objects.space.report_freed())
+  forget_freed(edit @objects.space, edit @weak, edit @watches)
   @batches += 1
   @schedule_batch()
 }
@@ -312,9 +348,16 @@ pub fn Heap.collect(edit self) {
   claim @is_left_from(old self)
 
   @freed_by_traces += @objects.full_trace(@locals.values())
-  @watches.notify(@objects.space.report_freed())
+  forget_freed(edit @objects.space, edit @weak, edit @watches)
   @traces += 1
   @schedule_batch()
+}
+
+// Ends a batch or a trace, before any address that it freed can be reused.
+fn forget_freed(edit space: Space, edit weak: WeakTable, edit watches: Watches) {
+  freed = space.report_freed()
+  for address in freed { weak.forget(address) }
+  watches.notify(freed)
 }
 
 fn Heap.schedule_batch(edit self) {

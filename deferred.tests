@@ -521,15 +521,18 @@ test "a call that runs a batch and then a trace gives the batch's notices first"
   expect heap.take_notices() == [1, 2]
 }
 
-test "a call that's refused still gives its notices" {
+test "a call that's refused still gives its notices, and a weak reference can be refused" {
   var heap = Heap.new(Options { max_words: 100 })
-  heap.push_new(0, 89)
+  kept = heap.push_new(0, 89)
   cycle = heap.push_new(0, 1)
   heap.set_field(cycle, 0, cycle)
   heap.watch(heap.pop(), 9)
   expect heap.push_new(0, 20) fails OutOfMemory { .. }
   expect heap.take_notices() == [9]
-  expect heap.push_new(0, 9) succeeds
+
+  last = heap.push_new(0, 9)
+  expect heap.make_weak(0) fails OutOfMemory { needed_words: 1, used_words: 100, max_words: 100 }
+  expect heap.locals.values() == [kept, last]
 }
 
 test "objects can share any number, and a full heap still takes watches" {
@@ -560,5 +563,125 @@ test "only a live object can be watched, or have its watch cancelled" {
     var heap = Heap.new()
     value = [heap.stale_reference(), Value.nil(), int(0)][pick]
     if cancels { heap.unwatch(value) } else { heap.watch(value, 1) }
+  })
+}
+
+fn Heap.push_weak(edit self, target: Value) -> Value {
+  @push(target)
+  @make_weak(0)
+}
+
+test "a weak reference takes its target's place on the stack, and has a tag and no fields" {
+  var heap = Heap.new()
+  target = heap.push_new(1, 0)
+  weak = heap.make_weak(2)
+  expect heap.locals.values() == [weak] and weak.tag() == 2 and heap.field_count(weak) == 0
+  expect heap.is_weak(weak) and heap.stats().used_words == 2
+  expect not [target, Value.nil(), int(Int(weak.bits >> 1))].any(value => heap.is_weak(value))
+}
+
+test "a weak reference gives its target until that's freed, and never what has its address" {
+  set_time_limit(120s)
+  var heap = Heap.new()
+  target = heap.push_new(3, 2)
+  weak = heap.push_weak(target)
+  heap.clear_table()
+  expect heap.read_weak(weak) == target and heap.count(target) == 0
+
+  heap.set_local(0, Value.nil())
+  expect heap.read_weak(weak) == target
+  heap.clear_table()
+  expect heap.read_weak(weak).is_nil() and heap.stats().objects == 1
+
+  var lookalikes = 0
+  for _ in 0..200_000 {
+    lookalikes += Int(heap.push_new(3, 2) == target)
+    expect heap.read_weak(weak).is_nil()
+    heap.pop()
+    heap.clear_table()
+  }
+
+  // The stamp came round, so these had the very same reference.
+  expect lookalikes == 3
+}
+
+test "a dead cycle that's read from a weak reference and pushed is safe again" {
+  var heap = Heap.new()
+  a = heap.push_cycle()
+  b = heap.field(a, 0)
+  heap.pop_to(0)
+  weak = heap.push_weak(a)
+  heap.clear_table()
+  expect heap.read_weak(weak) == a
+
+  heap.push(heap.read_weak(weak))
+  heap.collect()
+  expect heap.count(a) == 1 and heap.count(b) == 1
+
+  heap.pop()
+  heap.collect()
+  expect heap.read_weak(weak).is_nil() and heap.stats().objects == 1
+}
+
+test "a weak reference can be the target of another" {
+  var heap = Heap.new()
+  target = heap.push_new(0, 0)
+  inner = heap.push_weak(target)
+  outer = heap.make_weak(0)
+  expect heap.read_weak(outer) == inner and heap.read_weak(inner) == target
+
+  heap.clear_table()
+  expect heap.read_weak(outer).is_nil() and not heap.is_weak(inner) and heap.has(target)
+  expect heap.push_new(0, 0).address() == inner.address() and not heap.is_weak(heap.peek())
+}
+
+test "a batch that makes room for a weak reference keeps its target" {
+  var heap = Heap.new(Options { max_words: 2 })
+  heap.push_new(0, 0)
+  heap.pop()
+  target = heap.push_new(0, 0)
+  weak = heap.make_weak(0)
+  expect heap.stats().batches == 1 and heap.read_weak(weak) == target and heap.has(target)
+}
+
+test "a million short-lived weak references leave their target and the heap as they were" {
+  set_time_limit(120s)
+  var heap = Heap.new()
+  target = heap.push_new(0, 1)
+  heap.set_field(target, 0, heap.push_weak(target))
+  heap.watch(heap.pop(), 4)
+  for _ in 0..1_000_000 {
+    _ = heap.push_weak(target)
+    heap.pop()
+  }
+
+  expect heap.count(target) == 0 and heap.read_weak(heap.field(target, 0)) == target
+  expect heap.stats().traces == 0 and heap.stats().capacity_words == 65_536
+
+  heap.pop()
+  heap.clear_table()
+  expect heap.stats().objects == 0 and heap.take_notices() == [4]
+}
+
+test "only a live object can be a target, even if there's no room for a weak reference" {
+  sim.allow_panics(1)
+  (pick, max_words) = (each(0..3), each(2, 100))
+  expect panics(() => {
+    var heap = Heap.new(Options { max_words })
+    _ = heap.push_weak([heap.stale_reference(), Value.nil(), int(0)][pick])
+  })
+}
+
+test "only a live weak reference can be read as one" {
+  sim.allow_panics(1)
+  pick = each(0..4)
+  expect panics(() => {
+    var heap = Heap.new()
+    target = heap.push_new(0, 0)
+    stale = heap.push_weak(target)
+    heap.pop()
+    heap.clear_table()
+    _ = heap.push_weak(target)
+    _ = heap.read_weak([stale, target, Value.nil(), int(0)][pick])
   })
 }

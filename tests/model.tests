@@ -5,7 +5,8 @@
 import random
 import ../deferred { Heap, Options, Value }
 
-type ModelObject { tag: u8, fields: List<Value>, is_stuck: Bool = false }
+// Only a weak reference has a target, which is nil once that has been freed.
+type ModelObject { tag: u8, fields: List<Value>, target: Value?, is_stuck: Bool = false }
 type ModelWatch { object: Value, number: Int }
 
 // The heap's references serve as the objects' names.
@@ -66,8 +67,14 @@ fn Model.unwatch(edit self, object: Value) -> ignorable Bool {
   had_one
 }
 
-// Looks at every watch, at the end of a batch or a trace.
+// Looks at every weak reference and every watch, at the end of a batch or a trace.
 fn Model.notice_freed(edit self) {
+  for name in @objects.keys() {
+    if @objects[name].target is some(target) and not @objects.has(target) {
+      @objects[name].target = Value.nil()
+    }
+  }
+
   for watch in reverse @watches {
     if not @objects.has(watch.object) { @notices.push(watch.number) }
   }
@@ -139,6 +146,7 @@ type Step =
   | set_field(u8, u8, u8)
   | share(u8)
   | pack_wide(u8, u8)
+  | make_weak(u8)
   | watch(u8, i8)
   | unwatch(u8)
   | take_notice
@@ -165,10 +173,16 @@ fn Run.push(edit self, value: Value) {
   @model.locals.push(value)
 }
 
-fn Run.make(edit self, tag: u8, field_count: Int, is_packed: Bool) {
+type Maker = push_new | pack | make_weak
+
+fn Run.make(edit self, tag: u8, field_count: Int, maker: Maker) {
   before = @heap.stats()
   made: Value? = {
-    if is_packed { @heap.pack(tag, field_count) } else { @heap.push_new(tag, field_count) }
+    match maker {
+      :push_new => @heap.push_new(tag, field_count)
+      :pack => @heap.pack(tag, field_count)
+      :make_weak => @heap.make_weak(tag)
+    }
   } catch _ {
     none
   }
@@ -201,14 +215,15 @@ fn Run.make(edit self, tag: u8, field_count: Int, is_packed: Bool) {
     return
   }
 
-  fields = if is_packed {
+  fields = if maker == :pack {
     @model.locals.split_off(@model.locals.size - field_count)
   } else {
     List.filled(field_count, Value.nil())
   }
 
   expect not @model.objects.has(name)
-  @model.objects[name] = ModelObject { tag, fields }
+  target = if maker == :make_weak { @model.locals.pop() } else { none }
+  @model.objects[name] = ModelObject { tag, fields, target }
   @model.parked.add(name)
   @model.locals.push(name)
   for field in fields { @model.stick_if_full(field) }
@@ -228,20 +243,24 @@ fn Run.step(edit self, step: Step) {
       @heap.set_local(Int(slot) % depth, value)
       @model.locals[Int(slot) % depth] = value
     }
-    :push_new(pick) => @make(pick, if pick < 240 { pick % 4 } else { pick - 212 }, false)
-    :pack(pick) => @make(pick, min(Int(pick) % 4, depth), true)
+    :push_new(pick) => @make(pick, if pick < 240 { pick % 4 } else { pick - 212 }, :push_new)
+    :pack(pick) => @make(pick, min(Int(pick) % 4, depth), :pack)
     :set_field(object, index, pick) => @set_field(@value(object), index, @value(pick))
     // This gives one object several references at once, so that counts often stick.
     :share(pick) => {
       for _ in 0..4 { @push(@value(pick)) }
-      @make(pick, 4, true)
+      @make(pick, 4, :pack)
     }
     // This makes an object of up to 1,021 fields. All but the last are nil, so that no count
     // sticks.
     :pack_wide(width, pick) => {
       for _ in 0..4 * Int(width) { @push(Value.nil()) }
       @push(@value(pick))
-      @make(pick, 4 * Int(width) + 1, true)
+      @make(pick, 4 * Int(width) + 1, :pack)
+    }
+    :make_weak(pick) => if @value(pick).is_object() {
+      @push(@value(pick))
+      @make(pick, 0, :make_weak)
     }
     :watch(pick, number) => if @value(pick).is_object() {
       object = @value(pick)
@@ -290,6 +309,8 @@ fn Run.step_and_compare(edit self, step: Step) {
   for name, object in @model.objects {
     expect name.tag() == object.tag and @heap.count(name) == @model.count(name)
     expect List.filled_by(@heap.field_count(name), i => @heap.field(name, i)) == object.fields
+    expect @heap.is_weak(name) == (object.target is not none)
+    if object.target is some(target) { expect @heap.read_weak(name) == target }
   }
 
   stats = @heap.stats()
@@ -343,15 +364,16 @@ test "a long run in a roomy heap runs each batch just when the plain version doe
 
 fn random_tracking_step(edit rng: random.Rng) -> Step {
   [a, b] = rng.bytes(2) else panic("two bytes were asked for")
-  match rng.below(20) {
+  match rng.below(24) {
     0..=3 => :watch(a, i8.wrap(b))
     4 => :unwatch(a)
     5..=6 => :take_notice
+    7..=10 => :make_weak(a)
     else => random_step(edit rng)
   }
 }
 
-test "a long run with watches gives the plain version's notices" (seed: u64) {
+test "a long run with weak references and watches gives what the plain version does" (seed: u64) {
   var rng = random.new(seed)
   max_words = rng.between(20, 160)
   var run = Run.new(Options { initial_words: 16, max_words, batch_size: rng.between(1, 30) })
