@@ -127,6 +127,76 @@ fn replace_at_random(edit heap: Heap) -> Int {
   replacements
 }
 
+const kept_count = 100_000
+
+// Makes and drops pairs beside an array of objects. Each of those has either a watch and a weak
+// reference, or a second plain object.
+fn make_temporaries_beside(edit heap: Heap, is_tracked: Bool) {
+  array = heap.push_new(0, 2 * kept_count)
+  for n in 0..kept_count {
+    object = heap.push_new(0, 2)
+    heap.set_field(array, 2 * n, object)
+    if is_tracked { heap.watch(object, n) }
+    other = if is_tracked { heap.make_weak(0) } else { heap.push_new(0, 0) }
+    heap.set_field(array, 2 * n + 1, other)
+    heap.pop_to(1)
+  }
+
+  for n in 0..10_000_000 {
+    heap.push(Value.of_int(n))
+    heap.push(Value.nil())
+    heap.pack(0, 2)
+    heap.pop()
+  }
+
+  check(heap.take_notice() is none, "no notice")
+}
+
+fn drop_watched_array(edit heap: Heap) {
+  heap.pop()
+  heap.clear_table()
+  for n in reverse 0..kept_count { check(heap.take_notice() == n, "the newest watch first") }
+  check(heap.take_notice() is none and heap.stats().objects == 0, "nothing to be left")
+}
+
+// The fastest of a few runs is compared, so that a busy machine doesn't decide it.
+fn compare_with_plain_objects() {
+  var plain_times = List<Duration>(), tracked_times = List<Duration>()
+  for _ in 0..5 {
+    for is_tracked in [false, true] {
+      var heap = Heap.new()
+      start = Clock.monotonic()
+      make_temporaries_beside(edit heap, is_tracked)
+      edit times = if is_tracked { tracked_times } else { plain_times }
+      times.push(Clock.monotonic() - start)
+      if is_tracked { drop_watched_array(edit heap) }
+    }
+  }
+
+  (plain, tracked) = (plain_times.sorted()[0], tracked_times.sorted()[0])
+  Console.print(
+    "pairs beside plain objects: {plain}; beside watches and weak references: {tracked}"
+  )
+  check(tracked < plain * 2, "watches and weak references to add little to a batch")
+}
+
+// Each object is watched, has a weak reference, and soon dies.
+fn track_temporaries(edit heap: Heap) -> Int {
+  var notices = 0
+  objects = 10_000_000
+  for n in 0..objects {
+    heap.watch(heap.push_new(0, 2), n)
+    heap.make_weak(0)
+    heap.pop()
+    while heap.take_notice() is not none { notices += 1 }
+  }
+
+  stats = heap.stats()
+  check(notices + stats.watched == objects, "one notice for each watch")
+  check(stats.traces == 0 and stats.capacity_words == Options {}.initial_words, "no growth")
+  objects
+}
+
 fn measure(name: Str, workload: fn(edit Heap) -> Int fails deferred.OutOfMemory) {
   var heap = Heap.new()
   start = Clock.monotonic()
@@ -147,4 +217,6 @@ fn main() {
   measure("cycles", drop_cycles)
   measure("deep stack", fill_deep_stack)
   measure("mixed sizes", replace_at_random)
+  measure("tracked", track_temporaries)
+  compare_with_plain_objects()
 }
