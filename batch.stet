@@ -85,7 +85,7 @@ pub fn free_dead(edit space: Space, table: [u32]) -> Int {
 
 inline fn free_table(edit space: Space, table: [u32], may_be_tracked: Bool) -> Int {
   spec start = (old space).graph
-  proved require is_ready(start, table)
+  proved require is_ready(start, table) and (may_be_tracked or not space.has_ever_tracked)
   claim is_finished(space.graph, start)
 
   var freed = table.size
@@ -129,6 +129,7 @@ inline fn free_holder(
 ) {
   proved require is_releasing(space.graph, address, 0, dead.addresses, progress)
   proved require field_count == space.graph.fields[address].size
+  proved require may_be_tracked or not space.has_ever_tracked
   claim is_midway(space.graph, [], dead.addresses, progress)
 
   // Pairs are common enough to be spared the loop.

@@ -14,6 +14,7 @@ import ./objects { Objects }
 import ./routes { is_left_from, is_reachable, keeps_reachable }
 import ./space { Space, room_is_unused }
 import ./stack { Stack }
+import ./tracking { are_tracked, watches_follow, weak_follows }
 import ./watches { Watches }
 import ./weak { WeakTable }
 
@@ -96,6 +97,26 @@ pub type Heap {
     Objects.full_trace never called
   }
 
+  // No weak reference gives a freed object, and no freed object's watch has yet to give its notice.
+  claim are_tracked(@weak, @watches, @objects.space.tracked, @graph().headers)
+  claim @objects.space.unreported.size == 0
+
+  // The calls that are left out of these two have their own claims.
+  claim every pub method except [push_new, pack, make_weak, clear_table, collect] {
+    identical(@weak, old @weak)
+  }
+
+  claim every pub method except [
+    push_new,
+    pack,
+    make_weak,
+    clear_table,
+    collect,
+    watch,
+    unwatch,
+    take_notice,
+  ] { identical(@watches, old @watches) }
+
 spec fn Heap.graph(self) -> Graph { @objects.graph() }
 
 spec fn Heap.fields_of(self, object: Value) -> [Value] { @graph().fields[object.address()] }
@@ -107,19 +128,42 @@ spec fn Heap.has_made(self, before: Heap, object: Value, fields: [Value]) -> Boo
     and not is_reachable(before.graph(), before.locals.values(), object.address())
 }
 
+// The stack is as it was, and the budget is no less.
+spec fn Heap.keeps_stack_and_budget(self, before: Heap) -> Bool {
+  identical(@locals, before.locals) and @objects.space.budget >= before.objects.space.budget
+}
+
 // Objects may have been freed, but none that a local holds, and the stack is as it was.
 spec fn Heap.is_left_from(self, before: Heap) -> Bool {
-  identical(@locals, before.locals) and is_left_from(@graph(), before.graph(), @locals.values())
+  @keeps_stack_and_budget(before) and is_left_from(@graph(), before.graph(), @locals.values())
 }
 
 // Nothing that a local could reach has gone or changed, and nor has the stack.
 spec fn Heap.keeps(self, before: Heap) -> Bool {
-  identical(@locals, before.locals) and keeps_reachable(@graph(), before.graph(), @locals.values())
+  @keeps_stack_and_budget(before) and keeps_reachable(@graph(), before.graph(), @locals.values())
+}
+
+// Weak references to the objects that a call freed give nil, their watches have become notices, and
+// no others have changed. `made` is the call's new object, or nil.
+spec fn Heap.forgets_freed(self, before: Heap, made: Value) -> Bool {
+  weak_follows(@weak, before.weak, @graph().headers, made)
+    and watches_follow(@watches, before.watches, @graph().headers, made)
+}
+
+// No object, count or local has changed, and nor has any other object's watch.
+spec fn Heap.differs_in_watch(self, before: Heap, object: Value) -> Bool {
+  @graph() == before.graph()
+    and identical(@locals, before.locals)
+    and @watches.queue() == before.watches.queue()
+    and every a: Address {
+      a == object.address() or @watches.number_at(a) == before.watches.number_at(a)
+    }
 }
 
 pub fn Heap.new(options: Options = Options {}) -> Heap {
   claim result.options == options and result.graph() == Graph.empty() and result.stack_size() == 0
   claim result.objects.space.budget == min(options.initial_words, options.max_words)
+  claim result.watches.queue().size == 0
 
   objects = Objects.new(min(options.initial_words, options.max_words))
   Heap { options, objects, table_limit: options.batch_size }
@@ -191,6 +235,8 @@ pub inline fn Heap.push_new(edit self, tag: u8, field_count: Size) -> ignorable 
   }
 
   claim @locals.values() == (old @locals).values() + if succeeds { [result] } else { [] }
+  claim @forgets_freed(old self, if succeeds { result } else { Value.nil() })
+  claim if succeeds { @weak.get(result.address()) is none }
 
   object = @make_empty(tag, field_count)
   @locals.push(object)
@@ -214,6 +260,8 @@ pub inline fn Heap.pack(edit self, tag: u8, field_count: Size) -> ignorable Valu
   }
 
   claim @locals.values() == if succeeds { locals[..kept] + [result] } else { locals }
+  claim @forgets_freed(old self, if succeeds { result } else { Value.nil() })
+  claim if succeeds { @weak.get(result.address()) is none }
 
   first_slot = @locals.size - field_count
   object = @make(tag, first_slot)
@@ -231,24 +279,52 @@ pub fn Heap.make_weak(edit self, tag: u8) -> ignorable Value fails OutOfMemory {
     recovered_too_little(objects, roots, 1, old @options.max_words)
   }
 
+  spec locals = (old @locals).values()
+  spec top = locals.size - 1
+  claim if succeeds {
+    @has_made(old self, result, [])
+      and result.tag() == tag
+      and @weak.get(result.address()) == locals[top]
+  }
+
+  claim @locals.values() == if succeeds { locals[..top] + [result] } else { locals }
+  claim @forgets_freed(old self, if succeeds { result } else { Value.nil() })
+
   target = @peek()
-  target_address = @objects.checked_address(target)
+  _ = @objects.checked_address(target)
   weak = @make_empty(tag, 0)
-  @objects.space.track(target_address)
-  @objects.space.track(weak.address())
-  @weak.add(weak.address(), target)
+  proof routes.local_is_kept(@graph(), (old self).graph(), locals, top)
+  spec unlinked = @weak
+  @link(weak, target)
+  proof tracking.linking_follows(@weak, unlinked, old @weak, @graph().headers, weak)
   @locals.set(@locals.size - 1, weak)
   weak
 }
 
+// Turns a new object into a weak reference.
+fn Heap.link(edit self, weak: Value, target: Value) {
+  proved require is_live(@graph().headers, weak) and is_live(@graph().headers, target)
+  proved require @weak.get(weak.address()) is none
+  claim @weak.get(weak.address()) == target and @weak.differs_at(old @weak, weak.address())
+
+  @objects.space.track(target.address())
+  @objects.space.track(weak.address())
+  @weak.add(weak.address(), target)
+}
+
 // Whether the value is a weak reference that hasn't been freed, whatever has become of its target.
 pub fn Heap.is_weak(self, value: Value) -> Bool {
+  claim result == (is_live(@graph().headers, value) and @weak.get(value.address()) is not none)
+
   @has(value) and @weak.get(value.address()) is not none
 }
 
 // The weak reference's target, or nil if that has been freed. Push it to keep it. This panics if
 // it's given anything but a live weak reference.
 pub fn Heap.read_weak(self, weak: Value) -> Value {
+  claim @has(weak) and @weak.get(weak.address()) == result
+  claim result.is_nil() or @has(result)
+
   @weak.get(@objects.checked_address(weak)) else panic("not a weak reference")
 }
 
@@ -296,6 +372,9 @@ pub fn Heap.count(self, object: Value) -> Size? {
 // Has the number join the queue of notices when the object is freed. This replaces any watch that
 // the object has. It and `unwatch` panic if they're given anything but a live object.
 pub fn Heap.watch(edit self, object: Value, number: Int63) {
+  claim @has(object) and @watches.number_at(object.address()) == number
+  claim @differs_in_watch(old self, object)
+
   address = @objects.checked_address(object)
   @objects.space.track(address)
   @watches.add(address, number)
@@ -303,12 +382,23 @@ pub fn Heap.watch(edit self, object: Value, number: Int63) {
 
 // Cancels the object's watch, and returns whether it had one.
 pub fn Heap.unwatch(edit self, object: Value) -> ignorable Bool {
+  claim @has(object) and @watches.number_at(object.address()) is none
+  claim result == ((old @watches).number_at(object.address()) is not none)
+  claim @differs_in_watch(old self, object)
+
   @watches.cancel(@objects.checked_address(object))
 }
 
 // Takes the first number in the queue of notices. Those from one batch or one trace are in the
 // order of their watches, newest first.
-pub fn Heap.take_notice(edit self) -> Int63? { @watches.take_notice() }
+pub fn Heap.take_notice(edit self) -> Int63? {
+  spec queue = (old @watches).queue()
+  claim result == queue.first() and @watches.queue() == queue[min(1, queue.size)..]
+  claim every a: Address { @watches.number_at(a) == (old @watches).number_at(a) }
+  claim @graph() == (old self).graph() and identical(@locals, old @locals)
+
+  @watches.take_notice()
+}
 
 pub fn Heap.stats(self) -> Stats {
   claim result.used_words == @graph().sizes.sum()
@@ -333,10 +423,10 @@ pub fn Heap.stats(self) -> Stats {
 // those that only they pointed at. Dead cycles and objects with stuck counts are left.
 pub fn Heap.clear_table(edit self) {
   claim @objects.frees_all_at_zero(@locals.values())
-  claim @is_left_from(old self)
+  claim @is_left_from(old self) and @forgets_freed(old self, Value.nil())
 
   @freed_by_batches += @objects.clear_table(@locals.values())
-  forget_freed(edit @objects.space, edit @weak, edit @watches)
+  forget_freed(edit @objects.space, edit @weak, edit @watches, proof_only((old self).graph()))
   @batches += 1
   @schedule_batch()
 }
@@ -345,18 +435,30 @@ pub fn Heap.clear_table(edit self) {
 // that fewer than seven fields are left to account for.
 pub fn Heap.collect(edit self) {
   claim @objects.is_traced_from((old self).graph(), @locals.values())
-  claim @is_left_from(old self)
+  claim @is_left_from(old self) and @forgets_freed(old self, Value.nil())
 
   @freed_by_traces += @objects.full_trace(@locals.values())
-  forget_freed(edit @objects.space, edit @weak, edit @watches)
+  forget_freed(edit @objects.space, edit @weak, edit @watches, proof_only((old self).graph()))
   @traces += 1
   @schedule_batch()
 }
 
 // Ends a batch or a trace, before any address that it freed can be reused.
-fn forget_freed(edit space: Space, edit weak: WeakTable, edit watches: Watches) {
+fn forget_freed(
+  edit space: Space,
+  edit weak: WeakTable,
+  edit watches: Watches,
+  before: ProofOnly<Graph>,
+) {
+  spec headers = (old space).graph.headers
+  proved require are_tracked(weak, watches, space.tracked, before.headers)
+  proved require space.graph.is_whole() and space.graph.is_part_of(before)
+  claim are_tracked(weak, watches, space.tracked, headers) and space.unreported.size == 0
+  claim weak_follows(weak, old weak, headers, Value.nil())
+  claim watches_follow(watches, old watches, headers, Value.nil())
+
   freed = space.report_freed()
-  for address in freed { weak.forget(address) }
+  weak.forget_all(freed)
   watches.notify(freed)
 }
 
@@ -368,6 +470,8 @@ fn Heap.schedule_batch(edit self) {
 // The other makes the whole object in a call, so that this one has no tests to repeat after it.
 inline fn Heap.make_empty(edit self, tag: u8, field_count: Size) -> Value fails OutOfMemory {
   claim @keeps(old self)
+  claim @forgets_freed(old self, if succeeds { result } else { Value.nil() })
+  claim if succeeds { @weak.get(result.address()) is none }
   claim if succeeds {
     @has_made(old self, result, nils(field_count)) and result.tag() == tag
   }
@@ -384,6 +488,8 @@ inline fn Heap.make_empty(edit self, tag: u8, field_count: Size) -> Value fails 
 inline fn Heap.make(edit self, tag: u8, first_slot: Size) -> Value fails OutOfMemory {
   proved require first_slot <= @locals.size
   claim @keeps(old self)
+  claim @forgets_freed(old self, if succeeds { result } else { Value.nil() })
+  claim if succeeds { @weak.get(result.address()) is none }
   claim if succeeds {
     @has_made(old self, result, @locals.values()[first_slot..]) and result.tag() == tag
   }
@@ -404,6 +510,8 @@ inline fn Heap.can_reuse(self, size: Int) -> Bool {
 
 fn Heap.allocate_empty(edit self, tag: u8, field_count: Size) -> Value fails OutOfMemory {
   claim @keeps(old self)
+  claim @forgets_freed(old self, if succeeds { result } else { Value.nil() })
+  claim if succeeds { @weak.get(result.address()) is none }
   claim if succeeds {
     @has_made(old self, result, nils(field_count)) and result.tag() == tag
   }
@@ -415,6 +523,8 @@ fn Heap.allocate_empty(edit self, tag: u8, field_count: Size) -> Value fails Out
 fn Heap.allocate_packed(edit self, tag: u8, first_slot: Size) -> Value fails OutOfMemory {
   proved require first_slot <= @locals.size
   claim @keeps(old self)
+  claim @forgets_freed(old self, if succeeds { result } else { Value.nil() })
+  claim if succeeds { @weak.get(result.address()) is none }
   claim if succeeds {
     @has_made(old self, result, @locals.values()[first_slot..]) and result.tag() == tag
   }
@@ -426,9 +536,17 @@ fn Heap.allocate_packed(edit self, tag: u8, first_slot: Size) -> Value fails Out
 // Finds a block for a new object. Nothing else frees objects without being asked to.
 inline fn Heap.allocate(edit self, size: Int) -> Address fails OutOfMemory {
   claim @is_left_from(old self) and @keeps(old self)
+  claim @forgets_freed(old self, Value.nil())
   claim if succeeds { @objects.space.is_unclaimed(result, size) }
 
   @objects.finish_release()
+  proof tracking.recounting_keeps_tracked(
+    @weak,
+    @watches,
+    @objects.space.tracked,
+    (old self).graph().headers,
+    @graph().headers,
+  )
   if @objects.parked_count() >= @table_limit { @clear_table() }
   if @objects.space.can_afford(size) and @objects.space.allocate(size) is some(address) {
     return address
@@ -439,7 +557,7 @@ inline fn Heap.allocate(edit self, size: Int) -> Address fails OutOfMemory {
 
 // Tries the cheapest remedy first: a batch, then a full trace, and then a larger heap.
 fn Heap.allocate_when_full(edit self, size: Int) -> Address fails OutOfMemory {
-  claim @is_left_from(old self)
+  claim @is_left_from(old self) and @forgets_freed(old self, Value.nil())
   claim if succeeds { @objects.space.is_unclaimed(result, size) }
 
   if size > @options.max_words { fail @out_of_memory(size) }
@@ -465,7 +583,7 @@ fn Heap.allocate_when_full(edit self, size: Int) -> Address fails OutOfMemory {
 fn Heap.batch_makes_room(edit self, size: Size) -> Bool {
   claim Heap.clear_table returned _
   claim result or recovered_too_little(@objects, @locals.values(), size, @options.max_words)
-  claim @is_left_from(old self)
+  claim @is_left_from(old self) and @forgets_freed(old self, Value.nil())
 
   @clear_table()
   proof room_is_unused(@objects.space, size)

@@ -56,6 +56,7 @@ spec fn are_valid(graph: Graph, table: [u32], overwritten: Value) -> Bool {
 pub fn Objects.new(capacity: Address) -> Objects {
   claim result.is_valid() and result.graph() == Graph.empty()
   claim result.space.capacity == capacity and result.space.budget == capacity
+  claim result.space.unreported.size == 0
 
   proof empty_is_valid()
   Objects { space: Space.new(capacity) }
@@ -64,6 +65,7 @@ pub fn Objects.new(capacity: Address) -> Objects {
 // Makes an object in a block from `space`, with every field nil.
 pub inline fn Objects.make_empty(edit self, address: Address, tag: u8, field_count: Size) -> Value {
   proved require @is_valid() and @space.is_unclaimed(address, field_count + 1)
+  proved require @space.unreported.size == 0
   claim @is_valid() and has_gained(@graph(), (old self).graph(), result, nils(field_count))
   claim result.tag() == tag
 
@@ -76,6 +78,7 @@ pub inline fn Objects.make_empty(edit self, address: Address, tag: u8, field_cou
 // Makes an object in a block from `space`, with these fields.
 pub inline fn Objects.make(edit self, address: Address, tag: u8, fields: [Value]) -> Value {
   proved require @is_valid() and @space.is_unclaimed(address, fields.size + 1)
+  proved require @space.unreported.size == 0
   claim @is_valid() and has_gained(@graph(), (old self).graph(), result, fields)
   claim result.tag() == tag
 
@@ -99,6 +102,7 @@ pub inline fn Objects.make(edit self, address: Address, tag: u8, fields: [Value]
 inline fn Objects.add_header(edit self, address: Address, tag: u8, field_count: Size) -> Value {
   spec before = (old self).graph()
   proved require @is_valid() and @space.is_unclaimed(address, field_count + 1)
+  proved require @space.unreported.size == 0
   claim result.tag() == tag and result.is_object() and result.address() == address
   claim before.sizes[address] == 0
   claim @graph() == before.with_object(address, Parts.new(result.name(), field_count))

@@ -70,6 +70,15 @@ pub proof fn local_is_reachable(graph: Graph, locals: [Value], slot: Int) {
   prove leads_to(graph, locals, Route { slot, indexes: [] }, locals[slot].address())
 }
 
+pub proof fn local_is_kept(graph: Graph, before: Graph, locals: [Value], slot: Int) {
+  require 0 <= slot < locals.size, is_live(before.headers, locals[slot])
+  require keeps_reachable(graph, before, locals)
+
+  claim is_live(graph.headers, locals[slot])
+
+  local_is_reachable(before, locals, slot)
+}
+
 pub proof fn field_is_reachable(graph: Graph, locals: [Value], holder: Int, index: Int) {
   require 0 <= holder < address_count, 0 <= index < graph.fields[holder].size
 

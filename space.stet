@@ -57,8 +57,8 @@ pub type Space {
 
   // The addresses of the objects whose freeing has to be reported, and those of them that have been
   // freed since the last report. A header has no bit to spare for this.
-  tracked: BitSet = BitSet.new(),
-  unreported: List<u32> = [],
+  pub readonly tracked: BitSet = BitSet.new(),
+  pub readonly unreported: List<u32> = [],
   pub readonly has_ever_tracked: Bool = false,
 
   // For proofs: the objects, the size of the object or the listed free block that starts at each
@@ -88,6 +88,10 @@ pub type Space {
   claim sorted_blocks_are_free(@sorted_blocks, @graph.sizes, @blocks)
   claim none_is_listed_twice(@sorted_blocks, @lists)
 
+  // A tracked address has its object, or else is waiting to be reported.
+  claim are_reported(@unreported, @tracked, @graph.sizes)
+  claim @has_ever_tracked or every a in 0..address_count { not @tracked.has(a) }
+
 // Whether these words are the caller's to use, as they're in no object, free block or run.
 pub spec fn Space.is_unclaimed(self, address: Int, size: Int) -> Bool {
   size >= 1
@@ -103,6 +107,7 @@ pub spec fn Space.has_small_block(self, size: Int) -> Bool {
 
 pub fn Space.new(capacity: Address) -> Space {
   claim result.graph == Graph.empty() and result.capacity == capacity and result.budget == capacity
+  claim result.unreported.size == 0
 
   Space { capacity, budget: capacity }
 }
@@ -195,7 +200,7 @@ pub inline fn Space.note(self, address: Address) -> u64 {
 
 // Starts an object in a block from `allocate`. The caller has to write all of its fields.
 pub inline fn Space.add_object(edit self, address: Address, size: Size, header: Header) {
-  proved require @is_unclaimed(address, size)
+  proved require @is_unclaimed(address, size) and @unreported.size == 0
   proved require header.parts().is_valid and size == header.parts().field_count + 1
   claim (old @graph).sizes[address] == 0
   claim @graph == (old @graph).with_object(address, header.parts())
@@ -255,6 +260,7 @@ pub inline fn Space.reuse(edit self, size: BlockSize) -> Address {
 
 // Takes back an object's words. A caller that knows it isn't tracked can save the test for that.
 pub inline fn Space.free(edit self, address: Address, size: Size, may_be_tracked: Bool = true) {
+  proved require may_be_tracked or not @has_ever_tracked
   proved require size > 0 and @graph.sizes[address] == size
   claim @graph == (old @graph).without(address)
 
@@ -263,6 +269,7 @@ pub inline fn Space.free(edit self, address: Address, size: Size, may_be_tracked
 }
 
 inline fn Space.erase_object(edit self, address: Address, size: Size, may_be_tracked: Bool) {
+  proved require may_be_tracked or not @has_ever_tracked
   proved require size > 0 and @graph.sizes[address] == size
   claim @graph == (old @graph).without(address) and @is_unclaimed(address, size)
   claim @blocks == (old @blocks).with_item_at(address, 0) and @words.size == old @words.size
@@ -276,6 +283,9 @@ inline fn Space.erase_object(edit self, address: Address, size: Size, may_be_tra
 
 // Has `report_freed` give this object's address once it has been freed.
 pub fn Space.track(edit self, address: Address) {
+  proved require @graph.sizes[address] > 0
+  claim every a in 0..address_count { @tracked.has(a) == (a == address or (old @tracked).has(a)) }
+
   @tracked.add(address)
   @has_ever_tracked = true
 }
@@ -283,7 +293,20 @@ pub fn Space.track(edit self, address: Address) {
 // The addresses of the tracked objects that have been freed since the last call. This has to be
 // called before a new object can take one of them.
 pub fn Space.report_freed(edit self) -> List<u32> {
-  for address in @unreported { @tracked.remove(address) }
+  claim @unreported.size == 0
+  claim every a in 0..address_count {
+    result.has(u32(a)) == ((old @tracked).has(a) and @graph.sizes[a] == 0)
+      and @tracked.has(a) == ((old @tracked).has(a) and @graph.sizes[a] > 0)
+  }
+
+  for at, address in @unreported {
+    invariant every a in 0..address_count {
+      @tracked.has(a) == ((old @tracked).has(a) and not @unreported[..at].has(u32(a)))
+    }
+
+    @tracked.remove(address)
+  }
+
   replace(edit @unreported, [])
 }
 
@@ -331,7 +354,7 @@ pub fn Space.sweep(edit self, frees_unmarked: Bool) -> Int {
   proved require @graph.has_no_notes()
   claim every a in 0..address_count { @graph.is_swept_at(old @graph, a, frees_unmarked) }
   claim @graph.notes == (old @graph).notes
-  claim if not frees_unmarked { @lists_every_gap() }
+  claim if not frees_unmarked { @lists_every_gap() and @unreported == old @unreported }
 
   (@run_start, @run_end) = (0, 0)
   @small_blocks.fill(end_of_list)
@@ -346,6 +369,7 @@ pub fn Space.sweep(edit self, frees_unmarked: Bool) -> Int {
     invariant @graph.notes == (old @graph).notes
     invariant if not frees_unmarked {
       @graph.sizes == (old @graph).sizes
+        and @unreported == old @unreported
         and @lists_gaps_before(address)
         and gap_start == end_before(@graph.sizes, address)
     }
@@ -424,7 +448,7 @@ pub fn Space.join_small_blocks(edit self) {
 pub fn Space.merge(edit self) {
   proved require @graph.has_no_notes()
   proved require every a in 0..address_count { not @graph.headers[a].is_marked }
-  claim @graph == old @graph and @lists_every_gap()
+  claim @graph == old @graph and @lists_every_gap() and @unreported == old @unreported
 
   _ = @sweep(frees_unmarked: false)
 }

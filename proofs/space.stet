@@ -117,6 +117,13 @@ spec fn none_is_listed_twice(keys: SortedMap<u64, ()>, lists: [List<Address>]) -
   }
 }
 
+spec fn are_reported(unreported: [u32], tracked: BitSet, sizes: [Int]) -> Bool {
+  opaque
+
+  sizes.size == address_count
+    and every a in 0..address_count { unreported.has(u32(a)) == (tracked.has(a) and sizes[a] == 0) }
+}
+
 spec fn no_lists() -> List<List<Address>> {
   opaque
 
