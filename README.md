@@ -26,7 +26,7 @@ fn main() {
 demo/main.stet is a small stack machine to start from.
 
 ## Keep your objects on the heap's stack
-The heap can't see Stet's own variables. **A reference is good for as long as the heap's stack can reach its object.** After that it lasts until the next `push_new`, `pack`, `clear_table` or `collect`, which are the only calls that free anything. Keep globals in an object at the bottom of the stack.
+The heap can't see Stet's own variables. **A reference is good for as long as the heap's stack can reach its object.** After that it lasts until the next `push_new`, `pack`, `make_weak`, `clear_table` or `collect`, which are the only calls that free anything. Keep globals in an object at the bottom of the stack.
 
 Using a freed object panics. That's a check for bugs, and it can miss one if the address has gone to an object with the same tag that was made a multiple of 65,536 objects later. Nothing ties a reference to its heap, so don't give it to another.
 
@@ -40,17 +40,112 @@ A `Value` is nil, a 63-bit integer or a reference. Make one with `Value.nil()` o
 | `push_new(tag, n)` | Pushes a new object with n nil fields |
 | `pack(tag, n)` | Replaces the top n locals with a new object that has them as its fields |
 | `field(object, i)`, `set_field(object, i, value)`, `field_count(object)` | Read and write an object |
+| `make_weak(tag)` | Replaces the top local, a live object, with a new weak reference to it |
+| `is_weak(value)`, `read_weak(weak)` | Test for a live weak reference, and read its target, or nil once that's freed |
+| `watch(object, number)`, `unwatch(object)` | Watch an object under a 63-bit number, or cancel its watch and say whether it had one |
+| `take_notice()` | Takes the first number in the queue of notices, or gives none |
 | `clear_table()` | Runs a batch now |
 | `collect()` | Runs a full trace now |
 | `has(value)`, `count(object)`, `stats()` | Show what the heap is doing. A stuck count is none |
 
-`Heap.new` takes `Options { initial_words, max_words, batch_size }`. A word is 8 bytes, and an object takes one more than it has fields. The heap starts at 65,536 words, and can grow to 2^32 - 1 (32 GiB) unless you set `max_words` lower. The stack, the table and the index of free blocks are outside that limit.
+`Heap.new` takes `Options { initial_words, max_words, batch_size }`. A word is 8 bytes, and an object takes one more than it has fields. The heap starts at 65,536 words, and can grow to 2^32 - 1 (32 GiB) unless you set `max_words` lower. The stack, the table, the watches, the notices and the indexes of free blocks and weak references are outside that limit.
 
 The heap has a *budget*, which is how many words its objects may take before it looks for dead ones. When a new object is over that, or finds no room, the heap runs a batch. If less than a quarter of the budget is then free, in gaps that the object fits, it runs a full trace. If the trace leaves less than half of the budget free, the budget doubles. If the gaps that the object fits come to less than that half, the capacity grows by one budget, or by the object's size if that's more. So the two are equal unless short gaps have made the heap grow.
 
-Neither grows past `max_words`. One that's there only needs room for the one object, and if a trace doesn't find that, `push_new` and `pack` fail with `OutOfMemory`.
+Neither grows past `max_words`. One that's there only needs room for the one object, and if a trace doesn't find that, `push_new`, `pack` and `make_weak` fail with `OutOfMemory`.
 
 **Leave some slack under `max_words`.** Objects never move, so a large one can be refused while many words are free in short gaps. A heap where every other small object had died refused 354 words while it was half empty. And a heap that's nearly all live runs a full trace each time that dead cycles fill the rest.
+
+## Weak references and notices
+Neither a weak reference nor a watch keeps its object alive, or adds to its count.
+
+A *weak reference* is an object of one word, with no fields, which is held, counted and freed like any other. It gives its target until that's freed, and nil ever after, whatever takes the target's address. A target that's unreachable but not yet freed can still be read. Push it, and it and all that it reaches are safe again.
+
+When a batch or a trace frees an object that you *watch*, the watch's number joins a queue as a *notice*, even if the call that ran it is then refused. The numbers from one batch or one trace join newest watch first, so a buffer is closed before the file that it was opened on. Objects may share a number, and watching one again replaces its watch. The heap never runs your code, so take the notices when it suits you. In `stats()`, `watched` is how many objects have a watch, and `notices` is how many numbers wait.
+
+This is demo/symbols.stet:
+
+```stet
+// A symbol table that forgets the names that are no longer used.
+
+import you/deferred { Heap, Value }
+
+const table_tag: u8 = 0
+const symbol_tag: u8 = 1
+const weak_tag: u8 = 2
+
+// Each symbol has an id, which it's watched under. Local 0 is an object whose field with that index
+// holds a weak reference to the symbol.
+type Symbols { ids: Map<Text, Int> = Map(), names: List<Text> = [], free_ids: List<Int> = [] }
+
+// Pushes the one symbol that has this name, and returns it.
+fn Symbols.intern(edit self, edit heap: Heap, name: Str) -> ignorable Value {
+  if @ids.get(name) is some(id) {
+    known = heap.read_weak(heap.field(heap.local(0), id))
+    if not known.is_nil() {
+      heap.push(known)
+      return known
+    }
+  }
+
+  id = @free_ids.pop() else @new_id(edit heap)
+  heap.push(Value.of_int(id))
+  symbol = heap.pack(symbol_tag, 1)
+  heap.watch(symbol, id)
+  heap.push(symbol)
+  heap.make_weak(weak_tag)
+  heap.set_field(heap.local(0), id, heap.pop())
+  @ids[name] = id
+  @names[id] = name
+  symbol
+}
+
+fn Symbols.new_id(edit self, edit heap: Heap) -> Int {
+  id = @names.size
+  if id == heap.field_count(heap.local(0)) {
+    larger = heap.push_new(table_tag, 2 * id + 1)
+    for index in 0..id {
+      heap.set_field(larger, index, heap.field(heap.local(0), index))
+    }
+
+    heap.set_local(0, heap.pop())
+  }
+
+  @names.push("")
+  id
+}
+
+fn Symbols.forget_unused(edit self, edit heap: Heap) {
+  while heap.take_notice() is some(id) {
+    // The name may have got a new symbol while this notice waited.
+    name = replace(edit @names[id], "")
+    if @ids.get(name) == id { @ids.swap_remove(name) }
+    heap.set_field(heap.local(0), id, Value.nil())
+    @free_ids.push(id)
+  }
+}
+
+fn main() {
+  var heap = Heap.new(), symbols = Symbols {}
+  heap.push_new(table_tag, 0)
+  apple = symbols.intern(edit heap, "apple")
+  symbols.intern(edit heap, "pear")
+  heap.pop()
+
+  heap.clear_table()
+  symbols.forget_unused(edit heap)
+  Console.print(symbols.ids.keys().join(" "))                     // apple
+  Console.print("{symbols.intern(edit heap, "apple") == apple}")  // true
+}
+```
+
+**To get every remaining notice at shutdown,** empty the stack and run a full trace. A batch would miss the objects that are in cycles or have stuck counts, and dropping the heap gives no notices.
+
+```stet
+heap.pop_to(0)
+heap.collect()
+while heap.take_notice() is some(number) { close(number) }
+```
 
 ## Speed
 The times are from test/load.stet, on one core of a small virtual machine, whose timings vary by up to a factor of two. These are its slower runs. Each includes the time in batches and traces.
