@@ -56,6 +56,18 @@ Neither grows past `max_words`. One that's there only needs room for the one obj
 
 **Leave some slack under `max_words`.** Objects never move, so a large one can be refused while many words are free in short gaps. A heap where every other small object had died refused 354 words while it was half empty. And a heap that's nearly all live runs a full trace each time that dead cycles fill the rest.
 
+**To give up sooner, read the statistics.** A heap never refuses an object that fits, so a program that leaks and also makes cycles can spend minutes in traces before it's refused. `used_words` includes dead objects, but just after a trace it's what was reachable. So after making an object, see whether `traces` has gone up, and stop if the heap is still nearly full:
+
+```stet
+fn should_give_up(stats: Stats, edit traces_seen: Int, max_words: Int) -> Bool {
+  has_traced = stats.traces > traces_seen
+  traces_seen = stats.traces
+  has_traced and stats.used_words > max_words * 9 / 10
+}
+```
+
+At 2,000,000 words, a program that leaked one pair for every 99 that it dropped in cycles was refused after 98 s and 1,595 traces. That rule stopped it after 16 s and 432 traces, and a line at three quarters after 9 s.
+
 ## Weak references and notices
 Neither a weak reference nor a watch keeps its object alive, or adds to its count.
 
