@@ -169,7 +169,10 @@ The times are from test/load.stet, on one core of a small virtual machine, whose
 | Make and drop an object that's in a cycle | 16 ns |
 | Make, visit and free a node of a tree with 131,071 of them | 25 ns |
 | Make, trace and free a link of a list with 10 million | 50 ns |
-| Replace one of 100,000 objects of mixed sizes, at random | 100 ns |
+| Replace one of 100,000 objects of mixed sizes, at random | 140 ns |
+| Make and drop a pair that has a watch and a weak reference, and take its notice | 90 ns |
+
+A batch only looks up the watches and weak references of the objects that it frees. To tell which those are, a heap that has used either keeps a bit for each word, and tests one for each object that it frees. Pairs take about 15% longer beside 100,000 watches and weak references than beside plain objects.
 
 test/interpreter.stet is a whole run: 40 million calls that each make three objects, beside 37 MB of objects that stay. It takes 3.6 to 5 s, including the interpreter's own work, and peaks at 137 MB. Most of that memory is dead cycles, which wait until the budget is spent. With `max_words: 1 << 23` it peaks at 70 MB, and is about a quarter slower.
 
@@ -177,17 +180,20 @@ test/interpreter.stet is a whole run: 40 million calls that each make three obje
 **Proved** of the real code, for any sequence of calls on a heap of any size:
 - An object that a local can reach, through any number of fields, is never freed. Its fields hold what you gave it, until `set_field` changes just the one that you name. No field ever points at a freed object.
 - Every count that isn't stuck equals the number of fields that point at its object, and `count` returns that number. Those include the fields of dead objects that haven't been freed yet.
-- Only `collect`, `push_new` and `pack` can run a full trace. The last two do so only when they've cleared the table and there's still too little room, either in the budget or in the gaps that the new object fits. That's less than the object needs, or less than a quarter of the budget where there's room to grow. The budget starts at the heap's first size, and never goes down.
+- Only `collect`, `push_new`, `pack` and `make_weak` can run a full trace. The last three do so only when they've cleared the table and there's still too little room, either in the budget or in the gaps that the new object fits. That's less than the object needs, or less than a quarter of the budget where there's room to grow. The budget starts at the heap's first size, and never goes down.
 - Pushing, popping and setting a local make just that change to the stack. They touch no count and free nothing.
 - After `clear_table`, each object that's left is held by a local or a field, or has a stuck count.
 - After `collect`, only reachable objects are left, and a count is stuck only if seven or more fields point at its object.
 - `used_words` is the total size of the objects, which never overlap. It's never more than `capacity_words`, which is never more than `max_words`. An `OutOfMemory` leaves the stack as it was, and all that it reaches.
 - `has` is true just when the object at the reference's address has its tag and its 16-bit stamp. No field or free word can be taken for an object.
+- A weak reference gives the target that it was made with until that's freed, and nil from then on, even if a new object gets the target's address, tag and stamp. `is_weak` is true of just the live objects that `make_weak` made.
+- A call that frees objects ends just their watches, and adds each one's number to the back of the queue, once. Nothing else adds a notice, and only `take_notice` removes one, from the front. `watch` and `unwatch` change only that object's watch.
+- Weak references and watches keep nothing alive and change no count: a weak reference has no fields, and the rules above for counts, `clear_table` and `collect` make no exception for either.
 - Every 63-bit integer is read back as it was stored, and none can be taken for a reference.
 
 **Where the proofs stop.** They cover the calls that return or fail with `OutOfMemory`, and don't show that a call ends or that it doesn't panic. They don't cover a freed object that you push, or a reference from another heap: the heap stays consistent, but may take either for the object that now has its address, tag and stamp.
 
-The claims are in deferred.stet. They're about a picture of the heap that only proofs have (graph.stet), and space.stet proves that the real words agree with it. counts.stet says what the counts, the holder bits and the table have to keep true, and routes.stet says what "reach" means. proofs/ has the reasoning, which you needn't read to trust the claims.
+The claims are in deferred.stet. They're about a picture of the heap that only proofs have (graph.stet), and space.stet proves that the real words agree with it. counts.stet says what the counts, the holder bits and the table have to keep true, tracking.stet does that for weak references and watches, and routes.stet says what "reach" means. proofs/ has the reasoning, which you needn't read to trust the claims.
 
 **Only tested,** by examples, by large runs, and by comparing the heap after every step with a plain version of the spec (tests/model.tests). That has objects of up to 1,021 fields, and heaps that fill up at up to 8,000 words.
 - Correct calls end, and don't panic.
@@ -199,6 +205,8 @@ The claims are in deferred.stet. They're about a picture of the heap that only p
 - Short-lived objects in a heap near its limit seldom cause a *merge*, which walks the whole heap to put its free words together.
 - No free word is lost, and an object is refused only if it fits in no gap between the reachable ones.
 - A stamp doesn't repeat within 65,536 objects.
-- The numbers of objects, batches, traces and merges in `stats`.
+- The notices from one batch or one trace come newest watch first, and a call that runs both gives the batch's first.
+- Watches and weak references whose objects stay don't double the time that short-lived pairs take.
+- The numbers of objects, batches, traces, merges, watched objects and notices in `stats`.
 
-**Checked at run time,** with a panic: a slot or a field that doesn't exist, an integer that needs more than 63 bits, and a freed object, as above.
+**Checked at run time,** with a panic: a slot or a field that doesn't exist, an integer that needs more than 63 bits, a freed object (as above), anything but an object given to `make_weak`, `watch` or `unwatch`, and anything but a weak reference given to `read_weak`.
