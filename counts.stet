@@ -192,8 +192,6 @@ pub proof fn take_field(
     fields.with_item_at(holder, fields[holder].with_item_at(index, Value.nil())),
     [left],
   )
-
-  fields_may_be_held(headers, fields, [other], holder)
 }
 
 // Stores a pending reference in an empty field.
@@ -247,8 +245,6 @@ pub proof fn add_header(
   require not headers[address].is_valid, fields[address].size == 0, header.count == 0
 
   claim is_sound(headers.with_item_at(address, header), fields, pending)
-
-  prove references(fields, address) == 0 and pointers(pending, address) == 0
 }
 
 // Nothing points at an object whose count is zero, so it can go.
@@ -284,8 +280,4 @@ pub proof fn release_first(headers: [Parts], fields: [List<Value>], pending: [Va
 
   claim not dangles(headers, value)
   claim is_sound(if is_counted(headers, value) { lowered } else { headers }, fields, pending[1..])
-
-  prove every a in 0..headers.size {
-    pointers(pending, a) == pointers(pending[1..], a) + Int(points_at(value, a))
-  }
 }

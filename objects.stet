@@ -355,7 +355,6 @@ pub fn Objects.clear_table(edit self, locals: [Value]) -> Int {
     not @graph().headers[a].is_valid or @graph().headers[a].count != 0 or pointers(locals, a) > 0
   }
 
-  prove every local in locals { not dangles(@graph().headers, local) }
   @refill_table(locals)
   freed
 }

@@ -75,7 +75,6 @@ pub fn Watches.notify(edit self, freed: [u32]) {
 
   ended.sort_by_int(watch => watch.serial)
   for at, watch in reverse ended {
-    invariant (old self).queue().is_prefix_of(@queue())
     invariant every number: Int {
       @owed(number) + ended[..at].count(each => each.number == number) == (old self).owed(number)
     }

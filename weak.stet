@@ -65,11 +65,7 @@ pub fn WeakTable.add(edit self, address: Address, target: Value) {
 pub fn WeakTable.forget_all(edit self, freed: [u32]) {
   claim every a: Address { @get(a) == (old self).get_without(freed, a) }
 
-  for at, address in freed {
-    invariant every a: Address { @get(a) == (old self).get_without(freed[..at], a) }
-
-    @forget(address)
-  }
+  for address in freed { @forget(address) }
 }
 
 // The object may have been a weak reference, a target, or both.

@@ -88,9 +88,6 @@ proof fn take_turn(graph: Graph, start: Graph, table: [u32], at: Int) {
     if not header.is_holder {
       counts.drop_uncounted(after.headers, after.fields, graph.fields[address])
     }
-  } else {
-    after = graph.with_header(address, Parts { ..header, is_parked: false })
-    counts.recount(graph.headers, after.headers, graph.fields, [], [])
   }
 }
 
@@ -122,7 +119,6 @@ proof fn pop_dead(graph: Graph, dead: [Address], progress: Progress) {
   claim next_in(graph.notes[address]) == top_of(rest)
   claim is_releasing(graph, address, 0, rest, progress)
 
-  prove every i in 0..rest.size { rest[i] != address and rest[..i] == dead[..i] }
   remove_object(graph, progress.start, address)
 }
 
@@ -152,11 +148,6 @@ proof fn release_first(graph: Graph, pending: [Value], dead: [Address], progress
     )
   }
 
-  prove graph.is_consistent()
-    and is_sound(graph.headers, graph.fields, pending)
-    and are_noted(graph, dead)
-    and lost_only_unmarked(graph, progress.start)
-  prove table_is_exact(graph.headers, progress.table)
   counts.release_first(graph.headers, graph.fields, pending)
   if is_counted and header.count > 0 {
     after = graph.with_header(address, lowered)

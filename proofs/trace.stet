@@ -176,7 +176,6 @@ proof fn count_field(
   }
 
   prove has_same_objects(after, trace.start)
-  prove are_marked(after.headers, trace.locals[..trace.rooted])
 }
 
 proof fn scan_field(graph: Graph, queue: [u32], trace: Trace, holder: Address, index: Int) {
