@@ -36,6 +36,10 @@ pub data Options {
   // How many objects are parked between one batch and the next. If the last batch saw more locals
   // than this, it's that many instead, so that a deep stack isn't scanned too often.
   batch_size: BatchSize = 1024,
+
+  // The most objects that may be watched at once, or none for no limit. Notices that wait and weak
+  // references don't count.
+  max_watched: Size? = none,
 }
 
 pub data Stats {
@@ -60,6 +64,13 @@ OutOfMemory is Shown {
     "no room for an object of {@needed_words} words: {@used_words} are in use, "
       + "and max_words is {@max_words}"
   }
+}
+
+// As many objects as the limit allows are watched, and all of them can be reached.
+pub data TooManyWatches { max_watched: Int }
+
+TooManyWatches is Shown {
+  fn text(self) -> Text { "no room for another watch: max_watched is {@max_watched}" }
 }
 
 pub type Heap {
@@ -370,14 +381,34 @@ pub fn Heap.count(self, object: Value) -> Size? {
 }
 
 // Has the number join the queue of notices when the object is freed. This replaces any watch that
-// the object has. It and `unwatch` panic if they're given anything but a live object.
-pub fn Heap.watch(edit self, object: Value, number: Int63) {
+// the object has. A new watch that would go over `max_watched` frees dead objects first, and fails
+// if that leaves no room. It and `unwatch` panic if they're given anything but a live object.
+pub fn Heap.watch(edit self, object: Value, number: Int63) fails TooManyWatches {
   claim @has(object) and @watches.number_at(object.address()) == number
   claim @differs_in_watch(old self, object)
 
   address = @objects.checked_address(object)
+  if @options.max_watched is some(limit)
+      and @watches.watched_count() >= limit
+      and not @watches.has(address) {
+    @make_room_to_watch(object, limit)
+  }
+
   @objects.space.track(address)
   @watches.add(address, number)
+}
+
+// Tries the cheaper remedy first: a batch, and then a full trace.
+fn Heap.make_room_to_watch(edit self, object: Value, limit: Size) fails TooManyWatches {
+  if limit == 0 { fail TooManyWatches { max_watched: limit } }
+
+  // The caller may have just dropped the object, so a local holds it meanwhile.
+  @push(object)
+  @clear_table()
+  if @watches.watched_count() >= limit { @collect() }
+  @pop()
+
+  if @watches.watched_count() >= limit { fail TooManyWatches { max_watched: limit } }
 }
 
 // Cancels the object's watch, and returns whether it had one.
@@ -533,7 +564,7 @@ fn Heap.allocate_packed(edit self, tag: u8, first_slot: Size) -> Value fails Out
   @objects.make(address, tag, @locals.values()[first_slot..])
 }
 
-// Finds a block for a new object. Nothing else frees objects without being asked to.
+// Finds a block for a new object. Only this and `make_room_to_watch` free objects unasked.
 inline fn Heap.allocate(edit self, size: Int) -> Address fails OutOfMemory {
   claim @is_left_from(old self) and @keeps(old self)
   claim @forgets_freed(old self, Value.nil())

@@ -396,7 +396,7 @@ test "a small heap under a deep stack grows, so that the stack is seldom scanned
   expect heap.stats().batches == 2 and heap.stats().traces == 0
 }
 
-fn panics(work: fn() fails OutOfMemory) -> Bool {
+fn panics(work: fn() fails OutOfMemory | TooManyWatches) -> Bool {
   tasks.isolated(() => work()) catch tasks.StopReport(_) { return true }
   false
 }

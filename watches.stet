@@ -33,6 +33,8 @@ pub fn Watches.watched_count(self) -> Size { @by_address.size }
 
 pub fn Watches.notice_count(self) -> Size { @notices.size }
 
+pub fn Watches.has(self, address: Address) -> Bool { @by_address.has(address) }
+
 // Replaces any watch that the object has.
 pub fn Watches.add(edit self, address: Address, number: Int63) {
   claim @number_at(address) == number and @queue() == (old self).queue()

@@ -1,6 +1,6 @@
 // Runs large workloads through the built package, checks what each leaves behind, and times them.
 
-import deferred { Heap, Options, Value }
+import deferred { Heap, Options, OutOfMemory, TooManyWatches, Value }
 import random
 
 fn check(holds: Bool, what: Str) {
@@ -197,7 +197,7 @@ fn track_temporaries(edit heap: Heap) -> Int {
   objects
 }
 
-fn measure(name: Str, workload: fn(edit Heap) -> Int fails deferred.OutOfMemory) {
+fn measure(name: Str, workload: fn(edit Heap) -> Int fails OutOfMemory | TooManyWatches) {
   var heap = Heap.new()
   start = Clock.monotonic()
   operations = workload(edit heap)
