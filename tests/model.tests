@@ -3,7 +3,7 @@
 // itself when a batch or a trace is due, what should go, and how far the heap should grow.
 
 import random
-import ../deferred { Heap, Options, Value }
+import ../deferred { Heap, Options, TooManyWatches, Value }
 
 // Only a weak reference has a target, which is nil once that has been freed.
 type ModelObject { tag: u8, fields: List<Value>, target: Value?, is_stuck: Bool = false }
@@ -229,6 +229,37 @@ fn Run.make(edit self, tag: u8, field_count: Int, maker: Maker) {
   for field in fields { @model.stick_if_full(field) }
 }
 
+fn Run.watch(edit self, object: Value, number: Int) {
+  before = @heap.stats()
+  is_new = not @model.unwatch(object)
+  var batches = 0, traces = 0, is_refused = false
+  if @options.max_watched is some(limit) and is_new and @model.watches.size == limit {
+    // Whether it's refused depends only on what can be reached, and not on what gets freed.
+    @model.locals.push(object)
+    live = @model.reachable()
+    is_refused = @model.watches.count(watch => live.has(watch.object)) >= limit
+    if limit > 0 {
+      @model.batch()
+      (batches, traces) = (1, Int(@model.watches.size == limit))
+      if traces == 1 { @model.full_trace() }
+    }
+
+    _ = @model.locals.pop()
+  }
+
+  if is_refused {
+    refusal = TooManyWatches { max_watched: @model.watches.size }
+    expect @heap.watch(object, number) fails refusal
+  } else {
+    @heap.watch(object, number)
+    @model.watches.push(ModelWatch { object, number })
+  }
+
+  after = @heap.stats()
+  expect after.batches == before.batches + batches and after.traces == before.traces + traces
+  if @options.max_watched is some(limit) { expect after.watched <= limit }
+}
+
 fn Run.step(edit self, step: Step) {
   depth = @model.locals.size
   match step {
@@ -262,12 +293,7 @@ fn Run.step(edit self, step: Step) {
       @push(@value(pick))
       @make(pick, 0, :make_weak)
     }
-    :watch(pick, number) => if @value(pick).is_object() {
-      object = @value(pick)
-      @heap.watch(object, number)
-      @model.unwatch(object)
-      @model.watches.push(ModelWatch { object, number })
-    }
+    :watch(pick, number) => if @value(pick).is_object() { @watch(@value(pick), number) }
     :unwatch(pick) => if @value(pick).is_object() {
       object = @value(pick)
       expect @heap.unwatch(object) == @model.unwatch(object)
@@ -320,14 +346,16 @@ fn Run.step_and_compare(edit self, step: Step) {
 }
 
 type SmallBatch = Int where 1 <= it <= 12
+type SmallLimit = Int where 0 <= it <= 4
 
 test "any steps give what the plain version does" (
   initial_words: u8,
   max_words: u8,
   batch_size: SmallBatch,
+  max_watched: SmallLimit?,
   steps: List<Step>,
 ) {
-  var run = Run.new(Options { initial_words, max_words, batch_size })
+  var run = Run.new(Options { initial_words, max_words, batch_size, max_watched })
   for step in steps { run.step_and_compare(step) }
 }
 
@@ -384,6 +412,18 @@ test "a long run with weak references and watches gives what the plain version d
   run.step_and_compare(:collect)
   expect run.heap.stats().watched == 0
   for _ in 0..=run.model.notices.size { run.step(:take_notice) }
+}
+
+test "a long run with a limit on watches gives what the plain version does" (seed: u64) {
+  var rng = random.new(seed)
+  var run = Run.new(Options {
+    initial_words: 16,
+    max_words: rng.between(20, 160),
+    batch_size: rng.between(1, 30),
+    max_watched: rng.between(1, 6),
+  })
+
+  for _ in 0..300 { run.step_and_compare(random_tracking_step(edit rng)) }
 }
 
 test "wide objects in a heap of thousands of words give what the plain version does" (seed: u64) {
