@@ -197,8 +197,31 @@ fn track_temporaries(edit heap: Heap) -> Int {
   objects
 }
 
-fn measure(name: Str, workload: fn(edit Heap) -> Int fails OutOfMemory | TooManyWatches) {
-  var heap = Heap.new()
+const max_files = 1000
+
+// Opens files and drops them, and closes each when its notice comes. One in ten is in a cycle.
+fn drop_files(edit heap: Heap) -> Int {
+  var open = 0
+  files = 10_000_000
+  for n in 0..files {
+    file = heap.push_new(0, 1)
+    if n % 10 == 0 { heap.set_field(file, 0, file) }
+    open += 1
+    heap.watch(heap.pop(), n)
+    while heap.take_notice() is not none { open -= 1 }
+    check(open <= max_files, "no more open files than the limit")
+  }
+
+  check(heap.stats().traces <= files / 10 / max_files, "a trace only when cycles fill the limit")
+  files
+}
+
+fn measure(
+  name: Str,
+  workload: fn(edit Heap) -> Int fails OutOfMemory | TooManyWatches,
+  options: Options = Options {},
+) {
+  var heap = Heap.new(options)
   start = Clock.monotonic()
   operations = workload(edit heap)
   each_ns = (Clock.monotonic() - start).float_seconds() * 1e9 / F64(operations)
@@ -218,5 +241,6 @@ fn main() {
   measure("deep stack", fill_deep_stack)
   measure("mixed sizes", replace_at_random)
   measure("tracked", track_temporaries)
+  measure("files", drop_files, Options { max_watched: max_files })
   compare_with_plain_objects()
 }
