@@ -14,7 +14,7 @@ import ./objects { Objects }
 import ./routes { is_left_from, is_reachable, keeps_reachable }
 import ./space { Space, room_is_unused }
 import ./stack { Stack }
-import ./tracking { are_tracked, watches_follow, weak_follows }
+import ./tracking { are_tracked, watches_follow, watches_follow_and_gain, weak_follows }
 import ./watches { Watches }
 import ./weak { WeakTable }
 
@@ -97,14 +97,17 @@ pub type Heap {
   claim every pub method { @objects.space.budget >= old @objects.space.budget }
   claim every pub method { @options == old @options }
 
+  // No more objects are watched than the limit allows.
+  claim if @options.max_watched is some(limit) { @watches.watched_count() <= limit }
+
   // An object that a local can reach is never freed, and keeps its fields. `set_field` frees
   // nothing, and has its own claims.
   claim every pub method except [set_field] {
     keeps_reachable(@graph(), (old self).graph(), (old @locals).values())
   }
 
-  // Apart from `collect`, only making an object can start a full trace.
-  claim every pub method except [collect, push_new, pack, make_weak] {
+  // Apart from `collect`, only making an object or a watch can start a full trace.
+  claim every pub method except [collect, push_new, pack, make_weak, watch] {
     Objects.full_trace never called
   }
 
@@ -113,7 +116,7 @@ pub type Heap {
   claim @objects.space.unreported.size == 0
 
   // The calls that are left out of these two have their own claims.
-  claim every pub method except [push_new, pack, make_weak, clear_table, collect] {
+  claim every pub method except [push_new, pack, make_weak, clear_table, collect, watch] {
     identical(@weak, old @weak)
   }
 
@@ -169,6 +172,21 @@ spec fn Heap.differs_in_watch(self, before: Heap, object: Value) -> Bool {
     and every a: Address {
       a == object.address() or @watches.number_at(a) == before.watches.number_at(a)
     }
+}
+
+// A watch on the object would fit under the limit, or would replace its old one.
+spec fn Heap.has_room_to_watch(self, object: Value) -> Bool {
+  limit = @options.max_watched else return true
+  @watches.watched_count() < limit or @watches.number_at(object.address()) is not none
+}
+
+// Each object that's watched now was watched before, and these roots could reach it.
+spec fn Heap.watches_only_reachable(self, before: Heap, roots: [Value]) -> Bool {
+  every a: Address {
+    if @watches.number_at(a) is some(number) {
+      before.watches.number_at(a) == number and is_reachable(before.graph(), roots, a)
+    }
+  }
 }
 
 pub fn Heap.new(options: Options = Options {}) -> Heap {
@@ -384,8 +402,36 @@ pub fn Heap.count(self, object: Value) -> Size? {
 // the object has. A new watch that would go over `max_watched` frees dead objects first, and fails
 // if that leaves no room. It and `unwatch` panic if they're given anything but a live object.
 pub fn Heap.watch(edit self, object: Value, number: Int63) fails TooManyWatches {
-  claim @has(object) and @watches.number_at(object.address()) == number
-  claim @differs_in_watch(old self, object)
+  claim before Objects.full_trace { last Heap.batch_makes_room_to_watch returned false }
+  claim before Objects.full_trace(objects, roots) { objects.frees_all_at_zero(roots) }
+
+  spec roots = (old @locals).values() + [object]
+  claim @has(object)
+    and @watches.number_at(object.address()) == if succeeds { some(number) } else { none }
+  claim @locals.values() == (old @locals).values()
+    and keeps_reachable(@graph(), (old self).graph(), roots)
+
+  // It's refused only if as many watched objects as the limit could be reached.
+  claim if fails TooManyWatches(refusal) {
+    @options.max_watched == refusal.max_watched
+      and @watches.watched_count() == refusal.max_watched
+      and @watches_only_reachable(old self, roots)
+  }
+
+  claim if (old self).has_room_to_watch(object) {
+    succeeds and @differs_in_watch(old self, object) and identical(@weak, old @weak)
+  } else if succeeds {
+    weak_follows(@weak, old @weak, @graph().headers, Value.nil())
+      and watches_follow_and_gain(
+        @watches,
+        old @watches,
+        @graph().headers,
+        object.address(),
+        number,
+      )
+  } else {
+    @forgets_freed(old self, Value.nil())
+  }
 
   address = @objects.checked_address(object)
   if @options.max_watched is some(limit)
@@ -400,15 +446,40 @@ pub fn Heap.watch(edit self, object: Value, number: Int63) fails TooManyWatches 
 
 // Tries the cheaper remedy first: a batch, and then a full trace.
 fn Heap.make_room_to_watch(edit self, object: Value, limit: Size) fails TooManyWatches {
+  spec roots = (old @locals).values() + [object]
+  proved require @options.max_watched == limit and is_live(@graph().headers, object)
+  claim @locals.values() == (old @locals).values()
+    and @objects.space.budget >= old @objects.space.budget
+  claim is_left_from(@graph(), (old self).graph(), roots) and @forgets_freed(old self, Value.nil())
+  claim succeeds == (@watches.watched_count() < limit)
+  claim if fails TooManyWatches(refusal) {
+    refusal.max_watched == limit and @watches_only_reachable(old self, roots)
+  }
+
   if limit == 0 { fail TooManyWatches { max_watched: limit } }
 
   // The caller may have just dropped the object, so a local holds it meanwhile.
   @push(object)
-  @clear_table()
-  if @watches.watched_count() >= limit { @collect() }
+  if not @batch_makes_room_to_watch(limit) {
+    proof routes.reachable_were_reachable(@graph(), (old self).graph(), roots)
+    @collect()
+  }
+
   @pop()
 
   if @watches.watched_count() >= limit { fail TooManyWatches { max_watched: limit } }
+}
+
+// Clears the table, and returns whether that recovered enough to do without a full trace.
+fn Heap.batch_makes_room_to_watch(edit self, limit: Size) -> Bool {
+  proved require @options.max_watched == limit
+  claim Heap.clear_table returned _
+  claim result == (@watches.watched_count() < limit)
+    and @objects.frees_all_at_zero(@locals.values())
+  claim @is_left_from(old self) and @forgets_freed(old self, Value.nil())
+
+  @clear_table()
+  @watches.watched_count() < limit
 }
 
 // Cancels the object's watch, and returns whether it had one.
@@ -434,6 +505,7 @@ pub fn Heap.take_notice(edit self) -> Int63? {
 pub fn Heap.stats(self) -> Stats {
   claim result.used_words == @graph().sizes.sum()
   claim 0 <= result.used_words <= result.capacity_words <= @options.max_words
+  claim if @options.max_watched is some(limit) { result.watched <= limit }
 
   proof room_is_unused(@objects.space, 1)
   Stats {
@@ -487,6 +559,7 @@ fn forget_freed(
   claim are_tracked(weak, watches, space.tracked, headers) and space.unreported.size == 0
   claim weak_follows(weak, old weak, headers, Value.nil())
   claim watches_follow(watches, old watches, headers, Value.nil())
+  claim watches.watched_count() <= (old watches).watched_count()
 
   freed = space.report_freed()
   weak.forget_all(freed)

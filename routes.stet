@@ -124,6 +124,34 @@ proof fn route_is_left(graph: Graph, before: Graph, locals: [Value], slot: Int, 
   }
 }
 
+// Freeing objects makes nothing reachable that wasn't.
+pub proof fn reachable_were_reachable(graph: Graph, before: Graph, locals: [Value]) {
+  require graph.is_part_of(before)
+
+  claim every a in 0..address_count {
+    if is_reachable(graph, locals, a) { is_reachable(before, locals, a) }
+  }
+
+  prove every route: Route {
+    end = follow(graph, locals, route.slot, route.indexes)
+    if is_live(graph.headers, end) { leads_to(before, locals, route, end.address()) }
+  } by {
+    route_was_there(graph, before, locals, route.slot, route.indexes)
+  }
+}
+
+proof fn route_was_there(graph: Graph, before: Graph, locals: [Value], slot: Int, indexes: [Int]) {
+  require graph.is_part_of(before)
+
+  spec end = follow(graph, locals, slot, indexes)
+
+  claim if is_live(graph.headers, end) { follow(before, locals, slot, indexes) == end }
+
+  if indexes.size > 0 {
+    route_was_there(graph, before, locals, slot, indexes[..indexes.size - 1])
+  }
+}
+
 pub proof fn gaining_keeps_reachable(
   graph: Graph,
   middle: Graph,

@@ -3,8 +3,9 @@
 
 import bitset { BitSet }
 import ./counts { is_live, points_at, same_objects }
-import ./graph { address_count }
+import ./graph { Graph, address_count }
 import ./layout { Address, Parts, Value }
+import ./routes { has_gained }
 import ./watches { Watches }
 import ./weak { WeakTable }
 
@@ -73,6 +74,23 @@ pub spec fn watches_follow(
     and every number: Int { watches.owed(number) == before.owed(number) }
 }
 
+// The same, for a call that makes no object, and then puts a first watch on the one at `address`.
+pub spec fn watches_follow_and_gain(
+  watches: Watches,
+  before: Watches,
+  headers: [Parts],
+  address: Address,
+  number: Int,
+) -> Bool {
+  (every a: Address {
+    a == address
+      or watches.number_at(a)
+        == if is_kept(headers, Value.nil(), a) { before.number_at(a) } else { none }
+  })
+    and before.queue().is_prefix_of(watches.queue())
+    and every n: Int { watches.owed(n) == before.owed(n) + Int(n == number) }
+}
+
 pub proof fn recounting_keeps_tracked(
   weak: WeakTable,
   watches: Watches,
@@ -83,6 +101,24 @@ pub proof fn recounting_keeps_tracked(
   require are_tracked(weak, watches, tracked, before), same_objects(headers, before)
 
   claim are_tracked(weak, watches, tracked, headers)
+}
+
+pub proof fn gaining_keeps_tracked(
+  weak: WeakTable,
+  watches: Watches,
+  tracked: BitSet,
+  graph: Graph,
+  before: Graph,
+  object: Value,
+  fields: [Value],
+) {
+  require are_tracked(weak, watches, tracked, before.headers)
+  require has_gained(graph, before, object, fields)
+
+  about are_tracked(weak, watches, tracked, before.headers),
+    has_gained(graph, before, object, fields)
+
+  claim are_tracked(weak, watches, tracked, graph.headers)
 }
 
 pub proof fn linking_follows(

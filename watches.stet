@@ -39,6 +39,9 @@ pub fn Watches.has(self, address: Address) -> Bool { @by_address.has(address) }
 pub fn Watches.add(edit self, address: Address, number: Int63) {
   claim @number_at(address) == number and @queue() == (old self).queue()
   claim every a: Address { a == address or @number_at(a) == (old self).number_at(a) }
+  claim if not (old self).has(address) {
+    every n: Int { @owed(n) == (old self).owed(n) + Int(n == number) }
+  }
 
   @by_address[address] = Watch { number, serial: @next_serial }
   @next_serial += 1
@@ -59,6 +62,7 @@ pub fn Watches.notify(edit self, freed: [u32]) {
     @number_at(a) == if freed.has(u32(a)) { none } else { (old self).number_at(a) }
   }
 
+  claim @watched_count() <= (old self).watched_count()
   claim (old self).queue().is_prefix_of(@queue())
   claim every number: Int { @owed(number) == (old self).owed(number) }
 
