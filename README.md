@@ -26,7 +26,7 @@ fn main() {
 demo/main.stet is a small stack machine to start from.
 
 ## Keep your objects on the heap's stack
-The heap can't see Stet's own variables. **A reference is good for as long as the heap's stack can reach its object.** After that it lasts until the next `push_new`, `pack`, `make_weak`, `clear_table` or `collect`, which are the only calls that free anything. Keep globals in an object at the bottom of the stack.
+The heap can't see Stet's own variables. **A reference is good for as long as the heap's stack can reach its object.** After that it lasts until the next `push_new`, `pack`, `make_weak`, `watch`, `clear_table` or `collect`, which are the only calls that free anything. A `watch` only does so in a heap that's at its `max_watched`. Keep globals in an object at the bottom of the stack.
 
 Using a freed object panics. That's a check for bugs, and it can miss one if the address has gone to an object with the same tag that was made a multiple of 65,536 objects later. Nothing ties a reference to its heap, so don't give it to another.
 
@@ -42,13 +42,13 @@ A `Value` is nil, a 63-bit integer or a reference. Make one with `Value.nil()` o
 | `field(object, i)`, `set_field(object, i, value)`, `field_count(object)` | Read and write an object |
 | `make_weak(tag)` | Replaces the top local, a live object, with a new weak reference to it |
 | `is_weak(value)`, `read_weak(weak)` | Test for a live weak reference, and read its target, or nil once that's freed |
-| `watch(object, number)`, `unwatch(object)` | Watch an object under a 63-bit number, or cancel its watch and say whether it had one |
+| `watch(object, number)`, `unwatch(object)` | Watch an object under a 63-bit number, or cancel its watch and say whether it had one. At `max_watched`, a new watch can free objects or be refused |
 | `take_notice()` | Takes the first number in the queue of notices, or gives none |
 | `clear_table()` | Runs a batch now |
 | `collect()` | Runs a full trace now |
 | `has(value)`, `count(object)`, `stats()` | Show what the heap is doing. A stuck count is none |
 
-`Heap.new` takes `Options { initial_words, max_words, batch_size }`. A word is 8 bytes, and an object takes one more than it has fields. The heap starts at 65,536 words, and can grow to 2^32 - 1 (32 GiB) unless you set `max_words` lower. The stack, the table, the watches, the notices and the indexes of free blocks and weak references are outside that limit.
+`Heap.new` takes `Options { initial_words, max_words, batch_size, max_watched }`. A word is 8 bytes, and an object takes one more than it has fields. The heap starts at 65,536 words, and can grow to 2^32 - 1 (32 GiB) unless you set `max_words` lower. The stack, the table, the watches, the notices and the indexes of free blocks and weak references are outside that limit.
 
 The heap has a *budget*, which is how many words its objects may take before it looks for dead ones. When a new object is over that, or finds no room, the heap runs a batch. If less than a quarter of the budget is then free, in gaps that the object fits, it runs a full trace. If the trace leaves less than half of the budget free, the budget doubles. If the gaps that the object fits come to less than that half, the capacity grows by one budget, or by the object's size if that's more. So the two are equal unless short gaps have made the heap grow.
 
@@ -159,6 +159,30 @@ heap.collect()
 while heap.take_notice() is some(number) { close(number) }
 ```
 
+## A limit on watches
+Files run out long before memory does. So set `max_watched` to the most objects that may be watched at once, from 0 up. By default there's no limit. Notices that wait don't count toward it, and nor do weak references.
+
+**With a limit, watching can free objects.** A new watch that would go over it runs a batch. If that frees no watched object, it runs a full trace, which finds those in cycles or with stuck counts. Either may free other dead objects too, and their notices are waiting when the call returns. If there's still no room, `watch` fails with `TooManyWatches`, which gives the limit, and the object is left unwatched. A limit of 0 refuses at once.
+
+Either way the stack is as it was. The object that's being watched, and all that it reaches, lasts through the call even if you've just dropped it, but any other that you've dropped may go. A watch that fits under the limit, or that replaces the object's old watch, frees nothing and is never refused.
+
+A file stays open until you take its notice, so take them after each watch. And leave room for one more file than the limit, since it's opened before it's watched:
+
+```stet
+var heap = Heap.new(Options { max_watched: 1000 })
+
+descriptor = open(path)
+file = heap.push_new(file_tag, 0)
+heap.watch(file, descriptor) catch e {
+  close(descriptor)  // It isn't watched, so no notice will come.
+  fail e
+}
+
+while heap.take_notice() is some(number) { close(number) }
+```
+
+**Leave some slack under `max_watched`.** A full trace visits the whole heap, and one runs for each refusal, and each time that dead cycles fill the places that live objects leave. With a limit of 1,000, making, watching and dropping an object that's in a cycle took 70 ns in an empty heap, and 12 µs beside a million live objects. Once live objects had 999 of the places too, it took 11 ms.
+
 ## Speed
 The times are from test/load.stet, on one core of a small virtual machine, whose timings vary by up to a factor of two. These are its slower runs. Each includes the time in batches and traces.
 
@@ -171,6 +195,7 @@ The times are from test/load.stet, on one core of a small virtual machine, whose
 | Make, trace and free a link of a list with 10 million | 50 ns |
 | Replace one of 100,000 objects of mixed sizes, at random | 140 ns |
 | Make and drop a pair that has a watch and a weak reference, and take its notice | 90 ns |
+| Make, watch and drop an object, and take its notice, with `max_watched: 1000` and one in ten in a cycle | 45 ns |
 
 A batch only looks up the watches and weak references of the objects that it frees. To tell which those are, a heap that has used either keeps a bit for each word, and tests one for each object that it frees. Pairs take about 15% longer beside 100,000 watches and weak references than beside plain objects.
 
@@ -180,18 +205,20 @@ test/interpreter.stet is a whole run: 40 million calls that each make three obje
 **Proved** of the real code, for any sequence of calls on a heap of any size:
 - An object that a local can reach, through any number of fields, is never freed. Its fields hold what you gave it, until `set_field` changes just the one that you name. No field ever points at a freed object.
 - Every count that isn't stuck equals the number of fields that point at its object, and `count` returns that number. Those include the fields of dead objects that haven't been freed yet.
-- Only `collect`, `push_new`, `pack` and `make_weak` can run a full trace. The last three do so only when they've cleared the table and there's still too little room, either in the budget or in the gaps that the new object fits. That's less than the object needs, or less than a quarter of the budget where there's room to grow. The budget starts at the heap's first size, and never goes down.
+- Only `collect`, `watch`, `push_new`, `pack` and `make_weak` can run a full trace. `watch` does so only when it has cleared the table and is still at the limit. The last three do so only when they've cleared the table and there's still too little room, either in the budget or in the gaps that the new object fits. That's less than the object needs, or less than a quarter of the budget where there's room to grow. The budget starts at the heap's first size, and never goes down.
 - Pushing, popping and setting a local make just that change to the stack. They touch no count and free nothing.
 - After `clear_table`, each object that's left is held by a local or a field, or has a stuck count.
 - After `collect`, only reachable objects are left, and a count is stuck only if seven or more fields point at its object.
 - `used_words` is the total size of the objects, which never overlap. It's never more than `capacity_words`, which is never more than `max_words`. An `OutOfMemory` leaves the stack as it was, and all that it reaches.
 - `has` is true just when the object at the reference's address has its tag and its 16-bit stamp. No field or free word can be taken for an object.
 - A weak reference gives the target that it was made with until that's freed, and nil from then on, even if a new object gets the target's address, tag and stamp. `is_weak` is true of just the live objects that `make_weak` made.
-- A call that frees objects ends just their watches, and adds each one's number to the back of the queue, once. Nothing else adds a notice, and only `take_notice` removes one, from the front. `watch` and `unwatch` change only that object's watch.
+- A call that frees objects ends just their watches, and adds each one's number to the back of the queue, once. Nothing else adds a notice, and only `take_notice` removes one, from the front. Apart from that, `watch` and `unwatch` change only that object's watch.
+- No more objects are ever watched than `max_watched` allows. A watch is refused only if that many watched objects can be reached, from the stack or from the object that's being watched. The error gives the limit, and the object is left unwatched.
+- `watch` leaves the stack as it was, and keeps its object and all that it reaches, whether or not it's refused. If there's no limit, or the watch fits under it or replaces the object's old one, it frees nothing and isn't refused.
 - Weak references and watches keep nothing alive and change no count: a weak reference has no fields, and the rules above for counts, `clear_table` and `collect` make no exception for either.
 - Every 63-bit integer is read back as it was stored, and none can be taken for a reference.
 
-**Where the proofs stop.** They cover the calls that return or fail with `OutOfMemory`, and don't show that a call ends or that it doesn't panic. They don't cover a freed object that you push, or a reference from another heap: the heap stays consistent, but may take either for the object that now has its address, tag and stamp.
+**Where the proofs stop.** They cover the calls that return or fail with `OutOfMemory` or `TooManyWatches`, and don't show that a call ends or that it doesn't panic. They don't cover a freed object that you push, or a reference from another heap: the heap stays consistent, but may take either for the object that now has its address, tag and stamp.
 
 The claims are in deferred.stet. They're about a picture of the heap that only proofs have (graph.stet), and space.stet proves that the real words agree with it. counts.stet says what the counts, the holder bits and the table have to keep true, tracking.stet does that for weak references and watches, and routes.stet says what "reach" means. proofs/ has the reasoning, which you needn't read to trust the claims.
 
@@ -199,8 +226,9 @@ The claims are in deferred.stet. They're about a picture of the heap that only p
 - Correct calls end, and don't panic.
 - Between traces, a count sticks only when a seventh field points at its object.
 - A batch leaves dead cycles and objects with stuck counts alone.
-- A batch runs by itself when enough objects are parked, and not before unless the heap has filled up.
+- A batch runs by itself when enough objects are parked, and not before unless the heap has filled up or a new watch is at the limit.
 - A full heap does trace when the batch recovered too little, and its budget and capacity grow just as described above.
+- A new watch at the limit runs one batch and at most one trace, and neither if the limit is 0.
 - The capacity stays within 16 times the most that was reachable, in the programs that tests/room.tests draws. Objects never move, so a program that sets out to leave short gaps can do worse.
 - Short-lived objects in a heap near its limit seldom cause a *merge*, which walks the whole heap to put its free words together.
 - No free word is lost, and an object is refused only if it fits in no gap between the reachable ones.
