@@ -205,20 +205,24 @@ test/interpreter.stet is a whole run: 40 million calls that each make three obje
 **Proved** of the real code, for any sequence of calls on a heap of any size:
 - An object that a local can reach, through any number of fields, is never freed. Its fields hold what you gave it, until `set_field` changes just the one that you name. No field ever points at a freed object.
 - Every count that isn't stuck equals the number of fields that point at its object, and `count` returns that number. Those include the fields of dead objects that haven't been freed yet.
-- Only `collect`, `watch`, `push_new`, `pack` and `make_weak` can run a full trace. `watch` does so only when it has cleared the table and is still at the limit. The last three do so only when they've cleared the table and there's still too little room, either in the budget or in the gaps that the new object fits. That's less than the object needs, or less than a quarter of the budget where there's room to grow. The budget starts at the heap's first size, and never goes down.
+- A full trace runs only when you call `collect`, or after a batch has recovered too little:
+  - For `watch`, that means that the heap is still at `max_watched`.
+  - For `push_new`, `pack` and `make_weak`, it means that the new object is still over the budget, or fits no gap. Until the budget reaches `max_words`, it can also mean that under a quarter of it is free, in gaps that the object fits.
+- The budget starts at the heap's first size, and never goes down.
 - Pushing, popping and setting a local make just that change to the stack. They touch no count and free nothing.
 - After `clear_table`, each object that's left is held by a local or a field, or has a stuck count.
 - After `collect`, only reachable objects are left, and a count is stuck only if seven or more fields point at its object.
-- `used_words` is the total size of the objects, which never overlap. It's never more than `capacity_words`, which is never more than `max_words`. An `OutOfMemory` leaves the stack as it was, and all that it reaches.
-- `has` is true just when the object at the reference's address has its tag and its 16-bit stamp. No field or free word can be taken for an object.
+- Objects never overlap, and `used_words` is their total size. It's never more than `capacity_words`, which is never more than `max_words`. That doesn't limit the stack, or the rest of what's kept outside the heap.
+- An `OutOfMemory` leaves the stack as it was, and all that it reaches.
+- `has` is true just when the object at the reference's address has the same tag and the same *stamp*, a 16-bit number that each object gets when it's made. No field or free word can be taken for an object.
 - A weak reference gives the target that it was made with until that's freed, and nil from then on, even if a new object gets the target's address, tag and stamp. `is_weak` is true of just the live objects that `make_weak` made.
-- A call that frees objects ends just their watches, and adds each one's number to the back of the queue, once. Nothing else adds a notice, and only `take_notice` removes one, from the front. Apart from that, `watch` and `unwatch` change only that object's watch.
+- Freeing a watched object ends its watch, and adds its number to the back of the queue, once. Nothing else adds a notice, and only `take_notice` removes one, from the front. A live object's watch changes only when you give that object to `watch` or `unwatch`.
 - No more objects are ever watched than `max_watched` allows. A watch is refused only if that many watched objects can be reached, from the stack or from the object that's being watched. The error gives the limit, and the object is left unwatched.
 - `watch` leaves the stack as it was, and keeps its object and all that it reaches, whether or not it's refused. If there's no limit, or the watch fits under it or replaces the object's old one, it frees nothing and isn't refused.
-- Weak references and watches keep nothing alive and change no count: a weak reference has no fields, and the rules above for counts, `clear_table` and `collect` make no exception for either.
+- Weak references and watches keep nothing alive, and add to no count.
 - Every 63-bit integer is read back as it was stored, and none can be taken for a reference.
 
-**Where the proofs stop.** They cover the calls that return or fail with `OutOfMemory` or `TooManyWatches`, and don't show that a call ends or that it doesn't panic. They don't cover a freed object that you push, or a reference from another heap: the heap stays consistent, but may take either for the object that now has its address, tag and stamp.
+**Where the proofs stop.** They cover the calls that return or fail with `OutOfMemory` or `TooManyWatches`, and don't show that a call ends, how long it takes or that it doesn't panic. Nor do they show that `OutOfMemory` only comes when there's no room, which is tested. They don't cover a freed object that you push, or a reference from another heap: the heap stays consistent, but may take either for the object that now has its address, tag and stamp.
 
 The claims are in deferred.stet. They're about a picture of the heap that only proofs have (graph.stet), and space.stet proves that the real words agree with it. counts.stet says what the counts, the holder bits and the table have to keep true, tracking.stet does that for weak references and watches, and routes.stet says what "reach" means. proofs/ has the reasoning, which you needn't read to trust the claims.
 
