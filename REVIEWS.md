@@ -41,3 +41,35 @@ README.md or NOTES.md names the first four of these gaps. I saw each one.
 - **A half-empty heap can refuse a tiny object.** With `max_words: 30_000`, I filled it with pairs and dropped every other one. It refused an object of 4 words, with 15,000 free.
 - **A program that leaks is slow to be refused.** At 2,000,000 words, leaking one pair for every 99 dropped in cycles took 109 s and 1,595 traces.
 - **A deep stack is slow when live objects nearly fill `max_watched`, even with no cycles.** With 999 of 1,000 places live and 100,000 more locals, each watch took 0.75 ms, so a million would take 12 minutes. README.md says to leave slack, but only because of traces, and none ran here.
+
+## 2027-01-07, a second review, at c6b74e7
+One new bug: a slowdown under `max_words`, with no watches or cycles. I found no lost data, no wrong answer and no panic in a correct call. The code hasn't changed since the review above, so its two bugs are still open.
+
+### What I tried
+That review timed `max_watched`, so I looked mostly at `max_words` and the reuse of free space, from a program that added the package with `stet add`.
+- Replacing 300,000 records of up to 200 fields, oldest first and at random, with no limit and in heaps 70% to 97% full. Then 500,000 records that are replaced by larger or smaller ones. Nothing was slow.
+- Heaps that were filled and then half emptied, followed by temporaries, by cycles or by larger records.
+- Weak references and watches beside up to 900,000 others, and after 5 million had gone, and watches on addresses a power of two apart. Nothing was slow.
+- A heap of 2.15 billion words, with watches, weak references, batches and a trace at addresses above 2^31. The fields, counts and number of notices were right. I didn't reach 2^32 - 1, which needs more memory than I had.
+- Peak memory in heaps filled to a `max_words` of 8 to 762 MiB. It was within 5 MiB of the limit.
+- Slots, depths and indexes that are negative or just out of range, and integers of 2^62. Each panicked.
+- One run of 200,000 watches and weak references, with integers near both limits. It gave the same answer natively, as JavaScript and as Wasm.
+
+### Bug 3: in a heap at `max_words`, replacing a record can walk the whole heap each time
+**Input.** With `max_words: 1_600_001`:
+1. Make a table with `push_new(0, 400_000)`, and store a new `push_new(0, 2)` in each field, from the first up. That just fills the heap.
+2. Set each odd field to nil, so that only 63% of the heap is reachable.
+3. For fields 0, 4, 8 and so on, set the field to nil, and then store a new `push_new(0, 5)` in it. That's 100,000 records, and the heap ends 81% full.
+
+**Right answer.** Step 3 should take about 0.1 s. That's what it takes in the same heap if it goes from the last of those fields to the first, and it ends with the same words in use. With no limit it takes 0.01 s. Any program that thins out its data when memory is full, and then updates what's left, could meet this.
+
+**What it did.** Step 3 took **182 s**, with 96,876 merges and no trace. Nothing was refused. In a random order it was about as slow, and did 3,456 records in 5 s.
+
+The heap needn't be exactly full, and the field needn't be cleared first. Without that, a table of 10 million with 10,000 words to spare took 85 s, against 2.4 s backward. With 1% to spare, the first input took 0.06 s. I didn't see it when step 2 dropped a random half, with 0.1% to spare.
+
+README.md's advice on slack warns of refusals, and of traces in a heap that's nearly all live, and neither happens here. Its rule for giving up waits for a trace, so it never fires.
+
+### For the owner to decide
+README.md or NOTES.md allows both of these, but they're worse than README.md's examples suggest.
+- **Dead cycles can be very slow in a heap that's far from full, and `should_give_up` doesn't notice.** With `max_words: 4_000_001`, I filled a table with a million pairs and dropped a random half. Making and dropping a million objects of 31 fields that point at themselves then took 241 s and 3,921 traces, against 0.35 s with no limit. The heap was 63% full, so README.md's rule never fired, and nor would a line at three quarters.
+- **Setting `initial_words` to `max_words` can get an object refused in a heap that's 97% empty.** With both at 10 million, I made 10 million pairs, kept every hundredth in a list, and dropped the rest in cycles. An object of 500 fields was then refused, with 300,000 words in use. With the default `initial_words` it was made. README.md doesn't say that starting large has this cost.
