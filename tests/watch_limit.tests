@@ -100,6 +100,18 @@ test "a dead cycle waits for a watch that a batch can't make room for" {
   expect heap.stats().traces == 1 and take_notices(edit heap) == [1]
 }
 
+test "a batch that leaves a quarter of the places free is enough" {
+  var heap = limited_to(100)
+  for number in 1..=100 {
+    heap.watch(if number <= 75 { push_cycle(edit heap) } else { heap.push_new(0, 0) }, number)
+    heap.pop()
+  }
+
+  heap.watch(heap.push_new(0, 0), 101)
+  expect heap.stats().traces == 0 and heap.stats().watched == 76
+  expect take_notices(edit heap) == List.filled_by(25, n => 100 - n)
+}
+
 test "an object that has just been dropped lasts through its watch, with all that it reaches" {
   var heap = limited_to(1)
   needs_trace = each(false, true)

@@ -1,0 +1,93 @@
+// Times programs that have to stay quick, though each could make the heap scan or walk everything
+// over and over for little gain.
+
+import deferred { Heap, Options, OutOfMemory, TooManyWatches, Value }
+
+const million = 1_000_000
+
+fn check(holds: Bool, what: Str) {
+  if holds { return }
+  Log.line("expected {what}")
+  panic("a check failed")
+}
+
+// Each run returns how long its timed part took. A slow one gets two more tries, so that a busy
+// machine doesn't decide it.
+fn check_time(
+  name: Str,
+  limit: Duration,
+  run: fn() -> Duration fails OutOfMemory | TooManyWatches,
+) {
+  for _ in 0..3 {
+    time = run()
+    Console.print("{name}: {time}")
+    if time < limit { return }
+  }
+
+  check(false, "{name} to take under {limit}")
+}
+
+fn push_cycle(edit heap: Heap) -> Value {
+  cycle = heap.push_new(0, 1)
+  heap.set_field(cycle, 0, cycle)
+  cycle
+}
+
+// Watches and drops the top local, and counts each notice that's waiting.
+fn churn(edit heap: Heap, number: Int, edit times_noticed: [Int]) {
+  heap.watch(heap.peek(), number)
+  heap.pop()
+  while heap.take_notice() is some(notice) { times_noticed[notice] += 1 }
+}
+
+fn churn_beside_dead_cycles(outlive_a_trace: Bool) -> Duration {
+  (depth, cycles) = (10_000, 999)
+  var heap = Heap.new(Options { max_watched: 1000 })
+  var times_noticed = List.filled(cycles + million, 0)
+  for _ in 0..depth { heap.push_new(0, 1) }
+  for number in 0..cycles {
+    heap.watch(push_cycle(edit heap), number)
+    if not outlive_a_trace { heap.pop() }
+  }
+
+  if outlive_a_trace { heap.collect() }
+  heap.pop_to(depth)
+
+  start = Clock.monotonic()
+  for n in 0..million {
+    if n == 10_000 {
+      check(times_noticed[..cycles].all(times => times == 1), "each cycle's notice")
+    }
+
+    heap.push_new(0, 1)
+    churn(edit heap, cycles + n, edit times_noticed)
+  }
+
+  time = Clock.monotonic() - start
+  check(times_noticed.all(times => times <= 1), "no notice to come twice")
+  time
+}
+
+fn churn_beside_live_objects() -> Duration {
+  kept = 900
+  var heap = Heap.new(Options { max_watched: 1000 }), times_noticed = List.filled(kept + million, 0)
+  heap.push(Value.nil())
+  for _ in 0..million { heap.pack(0, 1) }
+  for number in 0..kept { heap.watch(heap.push_new(0, 1), number) }
+
+  start = Clock.monotonic()
+  for n in 0..million {
+    heap.push_new(0, 1)
+    churn(edit heap, kept + n, edit times_noticed)
+  }
+
+  time = Clock.monotonic() - start
+  check(times_noticed[..kept].all(times => times == 0), "no notice for a live object")
+  time
+}
+
+fn main() {
+  check_time("watches beside live objects", 500ms, churn_beside_live_objects)
+  check_time("watches beside dead cycles", 1s, () => churn_beside_dead_cycles(false))
+  check_time("watches beside cycles that died late", 1s, () => churn_beside_dead_cycles(true))
+}
