@@ -162,9 +162,11 @@ while heap.take_notice() is some(number) { close(number) }
 ## A limit on watches
 Files run out long before memory does. So set `max_watched` to the most objects that may be watched at once, from 0 up. By default there's no limit. Notices that wait don't count toward it, and nor do weak references.
 
-**With a limit, watching can free objects.** A new watch that would go over it runs a batch. If that frees no watched object, it runs a full trace, which finds those in cycles or with stuck counts. Either may free other dead objects too, and their notices are waiting when the call returns. If there's still no room, `watch` fails with `TooManyWatches`, which gives the limit, and the object is left unwatched. A limit of 0 refuses at once.
+**With a limit, watching can free objects.** A new watch that would go over it runs a batch. If that leaves under a quarter of the places free, a full trace may follow, which finds the watched objects in cycles or with stuck counts. Either may free other dead objects too, and their notices are waiting when the call returns. If there's still no room, `watch` fails with `TooManyWatches`, which gives the limit, and the object is left unwatched. A limit of 0 refuses at once.
 
 Either way the stack is as it was. The object that's being watched, and all that it reaches, lasts through the call even if you've just dropped it, but any other that you've dropped may go. A watch that fits under the limit, or that replaces the object's old watch, frees nothing and is never refused.
+
+**When the trace runs.** It runs at once if the batch left no place free. Otherwise each batch that leaves under a quarter free scores a point for each local, and 16 for each free place. The trace runs when the points since the last trace reach four times the sum of the locals and `used_words`. So dead objects soon give up their places, and if it's live ones that hold them, traces take a small share of the time. Dead objects in cycles or with stuck counts can keep up to three quarters of the places until something else runs a trace, so call `collect` if you need their notices sooner.
 
 A file stays open until you take its notice, so take them after each watch. And leave room for one more file than the limit, since it's opened before it's watched:
 
@@ -206,7 +208,7 @@ test/interpreter.stet is a whole run: 40 million calls that each make three obje
 - An object that a local can reach, through any number of fields, is never freed. Its fields hold what you gave it, until `set_field` changes just the one that you name. No field ever points at a freed object.
 - Every count that isn't stuck equals the number of fields that point at its object, and `count` returns that number. Those include the fields of dead objects that haven't been freed yet.
 - A full trace runs only when you call `collect`, or after a batch has recovered too little:
-  - For `watch`, that means that the heap is still at `max_watched`.
+  - For `watch`, that means that under a quarter of the places under `max_watched` are free.
   - For `push_new`, `pack` and `make_weak`, it means that the new object is still over the budget, or fits no gap. Until the budget reaches `max_words`, it can also mean that under a quarter of it is free, in gaps that the object fits.
 - The budget starts at the heap's first size, and never goes down.
 - Pushing, popping and setting a local make just that change to the stack. They touch no count and free nothing.
@@ -232,7 +234,8 @@ The claims are in deferred.stet. They're about a picture of the heap that only p
 - A batch leaves dead cycles and objects with stuck counts alone.
 - A batch runs by itself when enough objects are parked, and not before unless the heap has filled up or a new watch is at the limit.
 - A full heap does trace when the batch recovered too little, and its budget and capacity grow just as described above.
-- A new watch at the limit runs one batch and at most one trace, and neither if the limit is 0.
+- A new watch at the limit runs one batch, and a trace just when the points above call for one. It runs neither if the limit is 0.
+- When over three quarters of the places are held, dead objects give theirs up before the batches have cost eight traces, and live ones bring on few traces (tests/watch_cost.tests).
 - The capacity stays within 16 times the most that was reachable, in the programs that tests/room.tests draws. Objects never move, so a program that sets out to leave short gaps can do worse.
 - Short-lived objects in a heap near its limit seldom cause a *merge*, which walks the whole heap to put its free words together.
 - No free word is lost, and an object is refused only if it fits in no gap between the reachable ones.

@@ -73,6 +73,13 @@ TooManyWatches is Shown {
   fn text(self) -> Text { "no room for another watch: max_watched is {@max_watched}" }
 }
 
+// A batch that frees few places for watches scores a point for each local, and this many for each
+// place, since that's about how long the two take.
+const points_per_place = 16
+
+// A full trace is due at this many points for each local and each word that it would visit.
+const points_per_traced_word = 4
+
 pub type Heap {
   options: Options,
   objects: Objects,
@@ -82,6 +89,9 @@ pub type Heap {
 
   // How many objects have to be parked for the next allocation to run a batch.
   table_limit: Int,
+
+  // What batches that left under a quarter of `max_watched` free have scored since the last trace.
+  watch_points: Int = 0,
 
   batches: Int = 0,
   freed_by_batches: Int = 0,
@@ -470,16 +480,23 @@ fn Heap.make_room_to_watch(edit self, object: Value, limit: Size) fails TooManyW
   if @watches.watched_count() >= limit { fail TooManyWatches { max_watched: limit } }
 }
 
-// Clears the table, and returns whether that recovered enough to do without a full trace.
+// Clears the table, and returns whether the watch can do without a full trace.
 fn Heap.batch_makes_room_to_watch(edit self, limit: Size) -> Bool {
-  proved require @options.max_watched == limit
+  proved require @options.max_watched == limit and limit > 0
   claim Heap.clear_table returned _
-  claim result == (@watches.watched_count() < limit)
-    and @objects.frees_all_at_zero(@locals.values())
+  claim if result { @watches.watched_count() < limit }
+  claim result or 4 * (limit - @watches.watched_count()) < limit
+  claim @objects.frees_all_at_zero(@locals.values())
   claim @is_left_from(old self) and @forgets_freed(old self, Value.nil())
 
   @clear_table()
-  @watches.watched_count() < limit
+  free_places = limit - @watches.watched_count()
+  if 4 * free_places >= limit { return true }
+
+  // Only a trace can tell whether the other places are held by dead objects. In case they aren't,
+  // it waits until batches like this one have taken a few times as long as it will.
+  @watch_points += @locals.size + points_per_place * free_places
+  free_places > 0 and @watch_points < points_per_traced_word * (@locals.size + @objects.space.used)
 }
 
 // Cancels the object's watch, and returns whether it had one.
@@ -543,6 +560,7 @@ pub fn Heap.collect(edit self) {
   @freed_by_traces += @objects.full_trace(@locals.values())
   forget_freed(edit @objects.space, edit @weak, edit @watches, proof_only((old self).graph()))
   @traces += 1
+  @watch_points = 0
   @schedule_batch()
 }
 

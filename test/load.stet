@@ -212,7 +212,8 @@ fn drop_files(edit heap: Heap) -> Int {
     check(open <= max_files, "no more open files than the limit")
   }
 
-  check(heap.stats().traces <= files / 10 / max_files, "a trace only when cycles fill the limit")
+  most_traces = files / 10 / (max_files * 3 / 4)
+  check(heap.stats().traces <= most_traces, "a trace only when cycles hold most of the places")
   files
 }
 

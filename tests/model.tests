@@ -17,6 +17,7 @@ type Model {
   objects: Map<Value, ModelObject> = Map(),
   watches: List<ModelWatch> = [],  // Oldest first.
   notices: List<Int> = [],
+  watch_points: Int = 0,
 
   // These only decide when a batch is due, and not what it frees.
   parked: Set<Value> = Set(),
@@ -97,6 +98,7 @@ fn Model.full_trace(edit self) {
   live = @reachable()
   @objects.retain((name, _) => live.has(name))
   for name in live { @objects[name].is_stuck = @fields_pointing_at(name) >= 7 }
+  @watch_points = 0
   @notice_freed()
   @schedule_batch()
 }
@@ -133,6 +135,18 @@ fn Model.make_room(edit self, size: Int, capacity_before: Int, max_words: Int) -
   }
 
   (1, min(max(capacity, @budget), max_words))
+}
+
+// What a new watch at the limit does, as the README has it. Returns how many traces ran.
+fn Model.make_room_to_watch(edit self, limit: Int) -> Int {
+  @batch()
+  free = limit - @watches.size
+  if F64(free) >= F64(limit) / 4.0 { return 0 }
+
+  @watch_points += @locals.size + 16 * free
+  if free > 0 and @watch_points < 4 * (@locals.size + @used_words()) { return 0 }
+  @full_trace()
+  1
 }
 
 // A step's numbers choose among the slots, the fields or the values that exist at that point.
@@ -238,12 +252,7 @@ fn Run.watch(edit self, object: Value, number: Int) {
     @model.locals.push(object)
     live = @model.reachable()
     is_refused = @model.watches.count(watch => live.has(watch.object)) >= limit
-    if limit > 0 {
-      @model.batch()
-      (batches, traces) = (1, Int(@model.watches.size == limit))
-      if traces == 1 { @model.full_trace() }
-    }
-
+    if limit > 0 { (batches, traces) = (1, @model.make_room_to_watch(limit)) }
     _ = @model.locals.pop()
   }
 
@@ -424,6 +433,19 @@ test "a long run with a limit on watches gives what the plain version does" (see
   })
 
   for _ in 0..300 { run.step_and_compare(random_tracking_step(edit rng)) }
+}
+
+test "a run that keeps most places for watches held gives what the plain version does" (seed: u64) {
+  var rng = random.new(seed)
+  limit = rng.between(5, 12)
+  var run = Run.new(Options { max_watched: limit })
+  for number in 0..80 {
+    run.step_and_compare(:push_new(1))
+    object = run.heap.peek()
+    if number < limit - 2 or rng.below(10) == 0 { run.set_field(object, 0, object) }
+    run.watch(object, number)
+    if rng.below(10) > 0 { run.step_and_compare(:pop) }
+  }
 }
 
 test "wide objects in a heap of thousands of words give what the plain version does" (seed: u64) {
