@@ -86,8 +86,44 @@ fn churn_beside_live_objects() -> Duration {
   time
 }
 
+// Returns a heap that has just one pair left, which was made after a long list.
+fn heap_that_was_large() -> Heap {
+  var heap = Heap.new(Options { max_watched: 1000 })
+  heap.push(Value.nil())
+  heap.push(Value.nil())
+  for n in 0..10 * million {
+    heap.push(Value.of_int(n))
+    heap.pack(0, 2)
+  }
+
+  heap.push_new(0, 2)
+  heap.set_local(0, heap.pop())
+  heap.pop()
+  heap.collect()
+  check(heap.stats().used_words == 3, "just the pair to be left")
+  heap
+}
+
+fn churn_and_trace_after_a_list() -> Duration {
+  var heap = heap_that_was_large(), times_noticed = List.filled(million, 0)
+  start = Clock.monotonic()
+  for number in 0..million {
+    _ = push_cycle(edit heap)
+    churn(edit heap, number, edit times_noticed)
+  }
+
+  for _ in 0..100 { heap.collect() }
+  time = Clock.monotonic() - start
+
+  while heap.take_notice() is some(notice) { times_noticed[notice] += 1 }
+  check(times_noticed.all(times => times == 1), "one notice for each watch")
+  check(heap.stats().used_words == 3, "just the pair to be left")
+  time
+}
+
 fn main() {
   check_time("watches beside live objects", 500ms, churn_beside_live_objects)
   check_time("watches beside dead cycles", 1s, () => churn_beside_dead_cycles(false))
   check_time("watches beside cycles that died late", 1s, () => churn_beside_dead_cycles(true))
+  check_time("traces after a long list has gone", 1s, churn_and_trace_after_a_list)
 }
