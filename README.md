@@ -199,6 +199,8 @@ The times are from test/load.stet, on one core of a small virtual machine, whose
 | Make and drop a pair that has a watch and a weak reference, and take its notice | 90 ns |
 | Make, watch and drop an object, and take its notice, with `max_watched: 1000` and one in ten in a cycle | 45 ns |
 
+A full trace takes time for the stack, for the objects in the heap, live or dead, and for the memory that has been freed since the last one. It steps over the long stretches that were free already, so a heap that was once large is quick again after one trace.
+
 A batch only looks up the watches and weak references of the objects that it frees. To tell which those are, a heap that has used either keeps a bit for each word, and tests one for each object that it frees. Pairs take about 15% longer beside 100,000 watches and weak references than beside plain objects.
 
 test/interpreter.stet is a whole run: 40 million calls that each make three objects, beside 37 MB of objects that stay. It takes 3.6 to 5 s, including the interpreter's own work, and peaks at 137 MB. Most of that memory is dead cycles, which wait until the budget is spent. With `max_words: 1 << 23` it peaks at 70 MB, and is about a quarter slower.
@@ -238,6 +240,7 @@ The claims are in deferred.stet. They're about a picture of the heap that only p
 - When over three quarters of the places are held, dead objects give theirs up before the batches have cost eight traces, and live ones bring on few traces (tests/watch_cost.tests).
 - The capacity stays within 16 times the most that was reachable, in the programs that tests/room.tests draws. Objects never move, so a program that sets out to leave short gaps can do worse.
 - Short-lived objects in a heap near its limit seldom cause a *merge*, which walks the whole heap to put its free words together.
+- A trace in a heap that was once large takes about as long as in one that stayed small (test/trace_time.stet).
 - No free word is lost, and an object is refused only if it fits in no gap between the reachable ones.
 - A stamp doesn't repeat within 65,536 objects.
 - The notices from one batch or one trace come newest watch first, and a call that runs both gives the batch's first.

@@ -7,6 +7,7 @@
 //   reference  address    stamp     tag     0        0       0       0    1       0
 //   header     fields     stamp     tag     marked   parked  room    1    holder  0
 //   free link  address    0         0       0        0       0       0    0       0
+//   free size  words      0         0       0        0       1       0    0       0
 //
 // Only a header ends in 1x0, and freeing an object overwrites its header. So any word can be asked
 // whether an object starts there, which is how a sweep finds objects and a stale reference is

@@ -26,8 +26,15 @@ const fresh_run_size = 1024
 // Each step of a sweep waits for the last one's header, so memory is fetched this many words ahead.
 const sweep_lookahead = 512
 
+// A sweep reads through a free block that's shorter than this, as that's quicker than looking it
+// up.
+const min_skipped_size = 128
+
 // A link is the word that a free block starts with, and has the next one's address in its top half.
 const end_of_list: u64 = u64(max_words) << 32
+
+// A sorted block starts and ends with its size in the top half of a word, and this in the bottom.
+const size_mark: u32 = 0b1000
 
 pub type BlockSize = Int where it >= 1
 
@@ -349,16 +356,19 @@ pub fn Space.has_room(self, size: Address, total: Size) -> Bool {
 }
 
 // Unmarks every object. If `frees_unmarked`, it frees those that had no mark, and returns how many
-// went. All the free words between two objects become one block.
+// went. All the free words between two objects become one block. A long sorted block is passed in
+// one step, so once a sweep has joined a stretch of free words, its length costs later ones
+// nothing.
 pub fn Space.sweep(edit self, frees_unmarked: Bool) -> Int {
   proved require @graph.has_no_notes()
   claim every a in 0..address_count { @graph.is_swept_at(old @graph, a, frees_unmarked) }
   claim @graph.notes == (old @graph).notes
   claim if not frees_unmarked { @lists_every_gap() and @unreported == old @unreported }
 
-  (@run_start, @run_end) = (0, 0)
+  @end_run()
+  proof sorted_blocks_are_gaps(@sorted_blocks, @graph.sizes, @blocks, @words.size)
+  known_free = replace(edit @sorted_blocks, SortedMap.new())
   @small_blocks.fill(end_of_list)
-  @sorted_blocks.clear()
   @blocks = proof_only(@graph.sizes)
   @lists = proof_only(no_lists())
   prove every size: Size { small_room(@lists, size) == 0 } by { no_small_room(size) }
@@ -393,6 +403,14 @@ pub fn Space.sweep(edit self, frees_unmarked: Bool) -> Int {
 
     header = @header(address)
     if not header.is_valid() {
+      noted = size_noted_in(header.bits)
+      if noted >= min_skipped_size and known_free.has(block_key(noted, address)) {
+        proof skip_gap(known_free, (old @graph).sizes, @words.size, address, noted)
+        proof skip_free_words(@graph.sizes, address, address + noted)
+        address += noted
+        continue
+      }
+
       address += 1
       continue
     }
@@ -522,10 +540,20 @@ fn Space.join_block(edit self, address: Address, size: Size) {
   if end == @words.size { @words.truncate(start) } else { @add_sorted_block(start, end - start) }
 }
 
-// The size of the sorted block that starts or ends with this word, or zero. Another free word can
-// look the same, so only `take_sorted_block` can tell whether there's such a block.
+// The size of the sorted block that starts or ends with this word, or zero. A free word may be left
+// from an earlier block, so only its key can tell whether there's such a block now.
 fn Space.size_noted_at(self, address: Int) -> Address {
-  if @words.get(address) is some(word) and u32.wrap(word) == 0 { Int(word >> 32) } else { 0 }
+  if @words.get(address) is some(word) { size_noted_in(word) } else { 0 }
+}
+
+fn size_note(size: Address) -> u64 {
+  claim not Header { bits: result }.parts().is_valid
+
+  (u64(size) << 32) | size_mark
+}
+
+fn size_noted_in(word: u64) -> Address {
+  if u32.wrap(word) == size_mark { Int(word >> 32) } else { 0 }
 }
 
 // Returns whether there was a sorted block with this address and size. If so, it's the caller's.
@@ -578,8 +606,8 @@ fn Space.add_sorted_block(edit self, address: Address, size: Size) {
       == sorted_room((old @sorted_blocks).entries(), wanted) + usable(size, wanted)
   }
 
-  @words[address] = u64(size) << 32
-  @words[address + size - 1] = u64(size) << 32
+  @words[address] = size_note(size)
+  @words[address + size - 1] = size_note(size)
   _ = @sorted_blocks.put(block_key(size, address), ())
   @blocks = proof_only(@blocks.with_item_at(address, size))
 }

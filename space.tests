@@ -41,6 +41,17 @@ test "a sweep frees what isn't marked, and merges it with its neighbors" {
   expect space.used == 4 and space.place(8) == 0
 }
 
+test "a sweep doesn't take what's left of a long free block for the whole of it" {
+  var space = Space.new(1000)
+  for size in [300, 40, 5] { _ = space.place(size) }
+  space.free(0, 300)
+  space.free(300, 40)
+
+  // Word 299 still has the first block's size.
+  expect space.place(290) == 0 and space.size_noted_at(299) == 300
+  expect space.sweep(frees_unmarked: true) == 2 and space.used == 0
+}
+
 test "large blocks join their neighbors and fresh memory as they're freed, in any order" {
   var space = Space.new(130)
   for _ in 0..3 { _ = space.place(40) }

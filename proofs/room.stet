@@ -65,6 +65,19 @@ proof fn skip_words(sizes: [Int], size: Int, from: Int, to: Int) {
   if from < to { skip_words(sizes, size, from, to - 1) }
 }
 
+proof fn skip_free_words(sizes: [Int], from: Int, to: Int) {
+  require 0 <= from <= to <= sizes.size, every a in from..to { sizes[a] == 0 }
+
+  claim end_before(sizes, to) == end_before(sizes, from)
+  claim every size: Size {
+    room_before(sizes, size, to) == room_before(sizes, size, from)
+  } by {
+    skip_words(sizes, size, from, to)
+  }
+
+  skip_words(sizes, 0, from, to)
+}
+
 proof fn skip_object(sizes: [Int], blocks: [Int], end: Int, address: Int) {
   require objects_are_blocks(sizes, blocks), are_apart(blocks, end), end <= sizes.size
   require 0 <= address < sizes.size, sizes[address] > 0

@@ -140,3 +140,26 @@ proof fn nothing_past_the_end(graph: Graph, blocks: [Int], end: Int) {
       or (graph.sizes[a] == 0 and graph.headers[a] == no_header() and graph.fields[a].size == 0)
   }
 }
+
+// No object starts in any of these blocks, and none of them runs past the end.
+spec fn are_gaps(keys: SortedMap<u64, ()>, sizes: [Int], end: Int) -> Bool {
+  opaque
+
+  keys.is_valid() and end <= sizes.size and every entry in keys.entries() {
+    (start, size) = (address_in(entry.key), size_in(entry.key))
+    start + size <= end and every a in start..start + size { sizes[a] == 0 }
+  }
+}
+
+proof fn sorted_blocks_are_gaps(keys: SortedMap<u64, ()>, sizes: [Int], blocks: [Int], end: Int) {
+  require keys.is_valid(), sorted_blocks_are_free(keys, sizes, blocks)
+  require objects_are_blocks(sizes, blocks), are_apart(blocks, end), end <= sizes.size
+
+  claim are_gaps(keys, sizes, end)
+}
+
+proof fn skip_gap(keys: SortedMap<u64, ()>, sizes: [Int], end: Int, start: Address, size: Address) {
+  require are_gaps(keys, sizes, end), keys.has(block_key(size, start))
+
+  claim start + size <= end <= sizes.size and every a in start..start + size { sizes[a] == 0 }
+}
