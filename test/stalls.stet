@@ -2,6 +2,7 @@
 // over and over for little gain.
 
 import deferred { Heap, Options, OutOfMemory, TooManyWatches, Value }
+import random
 
 const million = 1_000_000
 
@@ -121,9 +122,44 @@ fn churn_and_trace_after_a_list() -> Duration {
   time
 }
 
+type Order = last_to_first | first_to_last | shuffled
+
+fn replace_records_in_a_full_heap(order: Order) -> Duration {
+  field_count = 400_000
+  var heap = Heap.new(Options { max_words: 1_600_001 }), rng = random.new(1)
+  records = heap.push_new(0, field_count)
+  for index in 0..field_count {
+    heap.push_new(0, 2)
+    heap.set_field(records, index, heap.pop())
+  }
+
+  for index in 1..field_count by 2 { heap.set_field(records, index, Value.nil()) }
+  var indexes = List.filled_by(field_count / 4, n => 4 * n)
+  match order {
+    :last_to_first => indexes.reverse()
+    :first_to_last => {}
+    :shuffled => rng.shuffle(edit indexes)
+  }
+
+  start = Clock.monotonic()
+  for index in indexes {
+    heap.set_field(records, index, Value.nil())
+    heap.push_new(0, 5)
+    heap.set_field(records, index, heap.pop())
+  }
+
+  time = Clock.monotonic() - start
+  heap.clear_table()
+  check(heap.stats().used_words == 1_300_001 and heap.stats().objects == 200_001, "every record")
+  time
+}
+
 fn main() {
   check_time("watches beside live objects", 500ms, churn_beside_live_objects)
   check_time("watches beside dead cycles", 1s, () => churn_beside_dead_cycles(false))
   check_time("watches beside cycles that died late", 1s, () => churn_beside_dead_cycles(true))
   check_time("traces after a long list has gone", 1s, churn_and_trace_after_a_list)
+  for order in Order.all {
+    check_time("larger records, {order}", 1s, () => replace_records_in_a_full_heap(order))
+  }
 }
