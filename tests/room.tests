@@ -83,3 +83,58 @@ test "a heap stays in proportion to what's reachable, whatever comes and goes ar
   most_reachable = list_words + 2 * (widest + 1) + cycle_fields + 1
   expect heap.stats().capacity_words <= 4 * 4 * max(256, most_reachable)
 }
+
+// The order in which a program visits its records.
+type Order = forward | backward | from_both_ends | shuffled
+
+fn Order.list(self, edit rng: random.Rng, count: Int) -> List<Int> {
+  var numbers = List.filled_by(count, n => match self {
+    :forward | :shuffled => n
+    :backward => count - 1 - n
+    :from_both_ends => if n % 2 == 0 { n / 2 } else { count - 1 - n / 2 }
+  })
+
+  if self == :shuffled { rng.shuffle(edit numbers) }
+  numbers
+}
+
+fn store_new(edit heap: Heap, array: Value, index: Int, size: Int) {
+  heap.set_field(array, index, Value.nil())
+  heap.push_new(0, size - 1)
+  heap.set_field(array, index, heap.pop())
+}
+
+test "a record costs little to enlarge in a heap that was full, in any order" (
+  order: Order,
+  seed: u64,
+) {
+  set_time_limit(120s)
+  var rng = random.new(seed)
+
+  // Each group has a record that grows, some that are dropped, and one that stays. The first then
+  // needs its own words as well as the dropped ones'.
+  (groups, dropped, size) = (500, rng.between(1, 3), 1 + draw(edit rng, 5))
+  (stride, larger) = (dropped + 2, dropped * size + rng.between(1, size))
+  max_words = 1 + groups * stride * (1 + size) + draw(edit rng, 6)
+  var heap = Heap.new(Options { max_words })
+  array = heap.push_new(0, groups * stride)
+  for index in 0..groups * stride { store_new(edit heap, array, index, size) }
+  for group in order.list(edit rng, groups) {
+    for n in 1..=dropped { heap.set_field(array, group * stride + n, Value.nil()) }
+  }
+
+  if rng.below(2) == 0 { heap.collect() }
+  (before, temporaries) = (heap.stats(), draw(edit rng, 2))
+  for group in Order.all[rng.below(Order.all.size)].list(edit rng, groups) {
+    store_new(edit heap, array, group * stride, larger)
+    for _ in 0..temporaries {
+      heap.push_new(0, 0) catch _ { break }  // The last records may leave no word free.
+      heap.pop()
+    }
+  }
+
+  // Apart from a few at the start, each freed object's share of the merges has to be a few words.
+  after = heap.stats()
+  freed = after.freed_by_batches - before.freed_by_batches
+  expect (after.merges - before.merges - 16) * max_words <= 256 * freed
+}
