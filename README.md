@@ -199,6 +199,8 @@ The times are from test/load.stet, on one core of a small virtual machine, whose
 | Make and drop a pair that has a watch and a weak reference, and take its notice | 90 ns |
 | Make, watch and drop an object, and take its notice, with `max_watched: 1000` and one in ten in a cycle | 45 ns |
 
+If a heap keeps having to merge its free words to make room, it indexes its short gaps instead, until the next trace or merge. That takes 10 to 20 bytes for each gap, outside `max_words`.
+
 A full trace takes time for the stack, for the objects in the heap, live or dead, and for the memory that has been freed since the last one. It steps over the long stretches that were free already, so a heap that was once large is quick again after one trace.
 
 A batch only looks up the watches and weak references of the objects that it frees. To tell which those are, a heap that has used either keeps a bit for each word, and tests one for each object that it frees. Pairs take about 15% longer beside 100,000 watches and weak references than beside plain objects.
@@ -239,7 +241,7 @@ The claims are in deferred.stet. They're about a picture of the heap that only p
 - A new watch at the limit runs one batch, and a trace just when the points above call for one. It runs neither if the limit is 0.
 - When over three quarters of the places are held, dead objects give theirs up before the batches have cost eight traces, and live ones bring on few traces (tests/watch_cost.tests).
 - The capacity stays within 16 times the most that was reachable, in the programs that tests/room.tests draws. Objects never move, so a program that sets out to leave short gaps can do worse.
-- Short-lived objects in a heap near its limit seldom cause a *merge*, which walks the whole heap to put its free words together.
+- Short-lived objects in a heap near its limit seldom cause a *merge*, which walks the whole heap to put its free words together. Nor does enlarging the records of a heap that was once full, in any order.
 - A trace in a heap that was once large takes about as long as in one that stayed small (test/trace_time.stet).
 - No free word is lost, and an object is refused only if it fits in no gap between the reachable ones.
 - A stamp doesn't repeat within 65,536 objects.

@@ -80,6 +80,12 @@ const points_per_place = 16
 // A full trace is due at this many points for each local and each word that it would visit.
 const points_per_traced_word = 4
 
+// Each object that a batch frees pays for a merge to walk this many words.
+const merged_words_per_object = 64
+
+// Joining every free block can take about as long as this many merges.
+const max_unpaid_merges = 8
+
 pub type Heap {
   options: Options,
   objects: Objects,
@@ -92,6 +98,9 @@ pub type Heap {
 
   // What batches that left under a quarter of `max_watched` free have scored since the last trace.
   watch_points: Int = 0,
+
+  // The words that merges have walked since the last trace, and that no freed object has paid for.
+  merge_debt: Int = 0,
 
   batches: Int = 0,
   freed_by_batches: Int = 0,
@@ -545,7 +554,9 @@ pub fn Heap.clear_table(edit self) {
   claim @objects.frees_all_at_zero(@locals.values())
   claim @is_left_from(old self) and @forgets_freed(old self, Value.nil())
 
-  @freed_by_batches += @objects.clear_table(@locals.values())
+  freed = @objects.clear_table(@locals.values())
+  @freed_by_batches += freed
+  @merge_debt = max(@merge_debt - merged_words_per_object * freed, 0)
   forget_freed(edit @objects.space, edit @weak, edit @watches, proof_only((old self).graph()))
   @batches += 1
   @schedule_batch()
@@ -560,7 +571,7 @@ pub fn Heap.collect(edit self) {
   @freed_by_traces += @objects.full_trace(@locals.values())
   forget_freed(edit @objects.space, edit @weak, edit @watches, proof_only((old self).graph()))
   @traces += 1
-  @watch_points = 0
+  (@watch_points, @merge_debt) = (0, 0)
   @schedule_batch()
 }
 
@@ -723,11 +734,14 @@ fn Heap.batch_makes_room(edit self, size: Size) -> Bool {
   if space.has_room(size, wanted) { return true }
 
   // There are enough free words, but in pieces that are too small. A merge walks the whole heap,
-  // which is too much to pay each time if only a little of it is free.
-  space.join_small_blocks()
+  // which is too much to pay each time if only a little of it is free. It also puts the short gaps
+  // back on their lists, where the next block to be freed can't find them. So if merges keep
+  // coming, all of the gaps are joined instead, and they stay that way.
+  space.join_small_blocks(joins_all: @merge_debt > max_unpaid_merges * space.words.size)
   if space.has_room(size, wanted) { return true }
 
   @merges += 1
+  @merge_debt += space.words.size
   space.merge()
   space.has_room(size, wanted)
 }

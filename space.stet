@@ -447,12 +447,13 @@ pub fn Space.sweep(edit self, frees_unmarked: Bool) -> Int {
 }
 
 // Joins the run and the blocks at the front of each small list to their neighbors. That does most
-// of what `merge` would if the lists are short, and visits no object.
-pub fn Space.join_small_blocks(edit self) {
+// of what `merge` would if the lists are short, and visits no object. With `joins_all` it leaves no
+// two free blocks side by side, but each of them then takes a place among the sorted ones.
+pub fn Space.join_small_blocks(edit self, joins_all: Bool = false) {
   claim @graph == old @graph
 
   @end_run()
-  limit = @words.size / words_per_joined_block
+  limit = if joins_all { @words.size } else { @words.size / words_per_joined_block }
   for size in 1..=max_small_size {
     for _ in 0..limit {
       if not @can_reuse(size) { break }

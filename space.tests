@@ -99,7 +99,7 @@ test "a tracked object is reported once it's freed, and the next one at its addr
 
 type Capacity = Int where 0 <= it <= 600
 type StepSize = Int where 1 <= it <= 70
-type Step = allocate(StepSize) | free(u8) | join | merge
+type Step = allocate(StepSize) | free(u8) | join | join_all | merge
 
 // The lengths of the stretches of free words.
 fn gaps(is_taken: [Bool]) -> List<Int> { is_taken.split_where(taken => taken).map(gap => gap.size) }
@@ -122,8 +122,8 @@ test "blocks never overlap, and no free word is lost" (capacity: Capacity, steps
         is_taken[address..address + size].fill(false)
       }
       :join => space.join_small_blocks()
-      :merge => {
-        space.merge()
+      :join_all | :merge => {
+        if step == :merge { space.merge() } else { space.join_small_blocks(joins_all: true) }
         for size in [1, 2, 32, 33, 70] {
           room = gaps(is_taken).filter(gap => gap >= size).sum()
           expect space.has_room(size, room) and not space.has_room(size, room + 1)
