@@ -56,6 +56,8 @@ Neither grows past `max_words`. One that's there only needs room for the one obj
 
 **Leave some slack under `max_words`.** Objects never move, so a large one can be refused while many words are free in short gaps. A heap where every other small object had died refused 354 words while it was half empty. And a heap that's nearly all live runs a full trace each time that dead cycles fill the rest.
 
+**Don't start the heap at its limit.** Set `max_words`, and leave `initial_words` at its default, or at about what you expect to keep. A heap doesn't trace until its first size is spent, so by then the objects that last may be scattered all through it, among dead cycles. With both sizes at 10 million words, a program made 10 million pairs, kept every hundredth and dropped the rest in cycles. It was then refused an object of 500 fields, with 300,000 words in use. With the default first size, early traces kept the pairs close together, and the object was made. If you have to start large, call `collect` well before the heap fills, and keep doing so. Once for each million pairs was enough there.
+
 **To give up sooner, read the statistics.** A heap never refuses an object that fits, so a program that leaks and also makes cycles can spend minutes in traces before it's refused. `used_words` includes dead objects, but just after a trace it's what was reachable. So after making an object, see whether `traces` has gone up, and stop if the heap is still nearly full:
 
 ```stet
