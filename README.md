@@ -70,6 +70,26 @@ fn should_give_up(stats: Stats, edit traces_seen: Int, max_words: Int) -> Bool {
 
 At 2,000,000 words, a program that leaked one pair for every 99 that it dropped in cycles was refused after 98 s and 1,595 traces. That rule stopped it after 16 s and 432 traces, and a line at three quarters after 9 s.
 
+**That rule misses a heap of short gaps.** `used_words` doesn't show that the free words are in gaps too short for your objects. At 4,000,001 words, a table of a million pairs lost a random half. Making and dropping 100,000 objects of 31 fields that point at themselves then took 22 s and over 400 traces, against 0.06 s with no limit. The heap was 63% full, so the rule never fired.
+
+In the statistics, `merges` and `traces` then go up together, while `used_words` stays far below `capacity_words`. Each trace adds little to `freed_by_traces`: about 230 there, of 500,000 `objects`. So also check how much gets made between traces:
+
+```stet
+fn objects_made(stats: Stats) -> Int {
+  stats.objects + stats.freed_by_batches + stats.freed_by_traces
+}
+
+// `earlier` starts as the new heap's statistics.
+fn traces_too_often(stats: Stats, edit earlier: Stats) -> Bool {
+  if stats.traces < earlier.traces + 10 { return false }
+  made_since = objects_made(stats) - objects_made(earlier)
+  earlier = stats
+  made_since < stats.objects / 10
+}
+```
+
+That stopped the same program after 1 s. It counts the traces that you ask for too, and those for watches. The cure is more slack: with `max_words` a tenth higher, the loop took 0.4 s.
+
 ## Weak references and notices
 Neither a weak reference nor a watch keeps its object alive, or adds to its count.
 
