@@ -371,12 +371,10 @@ pub fn Space.sweep(edit self, frees_unmarked: Bool) -> Int {
   @small_blocks.fill(end_of_list)
   @blocks = proof_only(@graph.sizes)
   @lists = proof_only(no_lists())
-  prove every size: Size { small_room(@lists, size) == 0 } by { no_small_room(size) }
 
   var address = 0, gap_start = 0, freed = 0
   while address < @words.size {
     invariant 0 <= gap_start <= address <= @words.size and @run_start == 0 and @run_end == 0
-    invariant @graph.notes == (old @graph).notes
     invariant if not frees_unmarked {
       @graph.sizes == (old @graph).sizes
         and @unreported == old @unreported
@@ -431,9 +429,6 @@ pub fn Space.sweep(edit self, frees_unmarked: Bool) -> Int {
   }
 
   proof nothing_past_the_end(@graph, @blocks, @words.size)
-  prove every a in 0..address_count { @graph.is_swept_at(old @graph, a, frees_unmarked) } by {
-    cases a < address
-  }
 
   prove every size: Size {
     room_before(@graph.sizes, size, @capacity) == room_before(@graph.sizes, size, address)

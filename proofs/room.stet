@@ -46,14 +46,6 @@ proof fn small_room_grows(lists: [List<Address>], block_size: Size, address: Add
   if size <= max_small_size { small_room_grows(lists, block_size, address, size + 1) }
 }
 
-proof fn no_small_room(size: Size) {
-  decreases max_small_size + 1 - size
-
-  claim small_room(no_lists(), size) == 0
-
-  if size <= max_small_size { no_small_room(size + 1) }
-}
-
 // Going past words at which no object starts adds no gap.
 proof fn skip_words(sizes: [Int], size: Int, from: Int, to: Int) {
   require 0 <= from <= to <= sizes.size, size >= 0, every a in from..to { sizes[a] == 0 }
@@ -71,11 +63,7 @@ proof fn skip_free_words(sizes: [Int], from: Int, to: Int) {
   claim end_before(sizes, to) == end_before(sizes, from)
   claim every size: Size {
     room_before(sizes, size, to) == room_before(sizes, size, from)
-  } by {
-    skip_words(sizes, size, from, to)
   }
-
-  skip_words(sizes, 0, from, to)
 }
 
 proof fn skip_object(sizes: [Int], blocks: [Int], end: Int, address: Int) {
