@@ -56,7 +56,7 @@ Neither grows past `max_words`. One that's there only needs room for the one obj
 
 **Leave some slack under `max_words`.** Objects never move, so a large one can be refused while many words are free in short gaps. A heap where every other small object had died refused 354 words while it was half empty. And a heap that's nearly all live runs a full trace each time that dead cycles fill the rest.
 
-**Don't start the heap at its limit.** Set `max_words`, and leave `initial_words` at its default, or at about what you expect to keep. A heap doesn't trace until its first size is spent, so by then the objects that last may be scattered all through it, among dead cycles. With both sizes at 10 million words, a program made 10 million pairs, kept every hundredth and dropped the rest in cycles. It was then refused an object of 500 fields, with 300,000 words in use. With the default first size, early traces kept the pairs close together, and the object was made. If you have to start large, call `collect` well before the heap fills, and keep doing so. Once for each million pairs was enough there.
+**Don't start the heap at its limit.** Set `max_words`, and leave `initial_words` at its default, or at about what you expect to keep. A heap doesn't trace for room until its first size is spent, so by then the objects that last may be scattered all through it, among dead cycles. With both sizes at 10 million words, a program made 10 million pairs, kept every hundredth and dropped the rest in cycles. It was then refused an object of 500 fields, with 300,000 words in use. With the default first size, early traces kept the pairs close together, and the object was made. If you have to start large, call `collect` well before the heap fills, and keep doing so. Once for each million pairs was enough there.
 
 **To give up sooner, read the statistics.** A heap never refuses an object that fits, so a program that leaks and also makes cycles can spend minutes in traces before it's refused. `used_words` includes dead objects, but just after a trace it's what was reachable. So after making an object, see whether `traces` has gone up, and stop if the heap is still nearly full:
 
@@ -188,7 +188,7 @@ Files run out long before memory does. So set `max_watched` to the most objects 
 
 Either way the stack is as it was. The object that's being watched, and all that it reaches, lasts through the call even if you've just dropped it, but any other that you've dropped may go. A watch that fits under the limit, or that replaces the object's old watch, frees nothing and is never refused.
 
-**When the trace runs.** It runs at once if the batch left no place free. Otherwise each batch that leaves under a quarter free scores a point for each local, and 16 for each free place. The trace runs when the points since the last trace reach four times the sum of the locals and `used_words`. So dead objects soon give up their places, and if it's live ones that hold them, traces take a small share of the time. Dead objects in cycles or with stuck counts can keep up to three quarters of the places until something else runs a trace, so call `collect` if you need their notices sooner.
+**When the trace runs.** It runs at once if the batch left no place free. Otherwise each batch that leaves under a quarter free scores a point for each local, and 16 for each free place. The trace runs when the points since the last trace reach four times the sum of the locals and `used_words`. So the larger the heap, the longer dead objects wait, and the less often a trace finds that live ones hold the places. With 900 of 1,000 places live, beside a list of a million objects, a million more watches ran 3 traces. Dead objects in cycles or with stuck counts can keep up to three quarters of the places until something else runs a trace, so call `collect` if you need their notices sooner.
 
 A file stays open until you take its notice, so take them after each watch. And leave room for one more file than the limit, since it's opened before it's watched:
 

@@ -26,8 +26,7 @@ const fresh_run_size = 1024
 // Each step of a sweep waits for the last one's header, so memory is fetched this many words ahead.
 const sweep_lookahead = 512
 
-// A sweep reads through a free block that's shorter than this, as that's quicker than looking it
-// up.
+// A free block that's shorter than this is quicker for a sweep to read through than to look up.
 const min_skipped_size = 128
 
 // A link is the word that a free block starts with, and has the next one's address in its top half.
@@ -357,8 +356,7 @@ pub fn Space.has_room(self, size: Address, total: Size) -> Bool {
 
 // Unmarks every object. If `frees_unmarked`, it frees those that had no mark, and returns how many
 // went. All the free words between two objects become one block. A long sorted block is passed in
-// one step, so once a sweep has joined a stretch of free words, its length costs later ones
-// nothing.
+// one step, so only the first sweep pays for the length of a stretch that has been freed.
 pub fn Space.sweep(edit self, frees_unmarked: Bool) -> Int {
   proved require @graph.has_no_notes()
   claim every a in 0..address_count { @graph.is_swept_at(old @graph, a, frees_unmarked) }
