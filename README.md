@@ -264,7 +264,7 @@ The claims are in deferred.stet. They're about a picture of the heap that only p
 - When over three quarters of the places are held, dead objects give theirs up before the batches have cost eight traces, and live ones bring on few traces (tests/watch_cost.tests).
 - The capacity stays within 16 times the most that was reachable, in the programs that tests/room.tests draws. Objects never move, so a program that sets out to leave short gaps can do worse.
 - Short-lived objects in a heap near its limit seldom cause a *merge*, which walks the whole heap to put its free words together. Nor does enlarging the records of a heap that was once full, in any order.
-- A trace in a heap that was once large takes about as long as in one that stayed small (test/trace_time.stet).
+- A trace in a heap that was once large takes about as long as in one that stayed small (test/timed/trace_time.stet).
 - No free word is lost, and an object is refused only if it fits in no gap between the reachable ones.
 - A stamp doesn't repeat within 65,536 objects.
 - The notices from one batch or one trace come newest watch first, and a call that runs both gives the batch's first.
