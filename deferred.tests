@@ -1,13 +1,10 @@
 import sim
 import tasks
+import ./tests/helpers {
+  locals_of, make_dead_cycle, push_holder, push_ring_of_two, push_weak, take_notices,
+}
 
 fn int(number: Int) -> Value { Value.of_int(number) }
-
-// Pushes an object with `count` fields, which all point at the target.
-fn Heap.push_holder(edit self, target: Value, count: Size) -> Value {
-  for _ in 0..count { @push(target) }
-  @pack(0, count)
-}
 
 test "locals are reached by slot, or from the top" {
   var heap = Heap.new()
@@ -29,7 +26,7 @@ test "pack turns the top locals into fields" {
   var heap = Heap.new()
   for n in 0..3 { heap.push(int(n)) }
   pair = heap.pack(0, 2)
-  expect heap.locals.values() == [int(0), pair]
+  expect locals_of(heap) == [int(0), pair]
   expect heap.field(pair, 0) == int(1) and heap.field(pair, 1) == int(2)
 }
 
@@ -39,7 +36,7 @@ test "fields are counted, and locals aren't" {
   heap.push(target)
   expect heap.count(target) == 0
 
-  holder = heap.push_holder(target, 2)
+  holder = push_holder(edit heap, target, 2)
   expect heap.count(target) == 2
   heap.set_field(holder, 0, holder)
   expect heap.count(target) == 1 and heap.count(holder) == 1
@@ -48,11 +45,11 @@ test "fields are counted, and locals aren't" {
 test "the seventh field makes a count stick" {
   var heap = Heap.new()
   target = heap.push_new(0, 0)
-  holder = heap.push_holder(target, 6)
+  holder = push_holder(edit heap, target, 6)
   heap.set_field(holder, 0, target)
   expect heap.count(target) == 6
 
-  _ = heap.push_holder(target, 1)
+  push_holder(edit heap, target, 1)
   for index in 0..6 { heap.set_field(holder, index, Value.nil()) }
   expect heap.count(target) is none
 }
@@ -63,7 +60,7 @@ test "an object that doesn't fit leaves its fields on the stack" {
   heap.push(int(5))
   full = OutOfMemory { needed_words: 3, used_words: 2, max_words: 4 }
   expect heap.pack(0, 2) fails full
-  expect heap.locals.values() == [first, int(5)] and heap.count(first) == 0
+  expect locals_of(heap) == [first, int(5)] and heap.count(first) == 0
   expect "{full}" == "no room for an object of 3 words: 2 are in use, and max_words is 4"
 }
 
@@ -132,12 +129,12 @@ test "an object that drops to zero again and again is parked once" {
 test "an overwritten field has stopped counting before its object gains another" {
   var heap = Heap.new()
   target = heap.push_new(0, 0)
-  holder = heap.push_holder(target, 6)
+  holder = push_holder(edit heap, target, 6)
   heap.set_field(holder, 0, Value.nil())
   expect heap.count(target) == 5
 
   if each(true, false) {
-    _ = heap.push_holder(target, 1)
+    push_holder(edit heap, target, 1)
   } else {
     heap.set_field(holder, 0, target)
   }
@@ -185,18 +182,10 @@ test "a full heap runs a batch early, and keeps the locals that are being packed
   expect heap.stats().batches == 1 and heap.has(inner) and heap.field(outer, 0) == inner
 }
 
-// Pushes two objects that point at each other, and returns the one on top.
-fn Heap.push_cycle(edit self) -> ignorable Value {
-  first = @push_new(0, 1)
-  second = @push_holder(first, 1)
-  @set_field(first, 0, second)
-  second
-}
-
 test "a dead cycle outlasts a batch, but not a trace" {
   var heap = Heap.new()
-  live = heap.push_cycle()
-  dead = heap.push_cycle()
+  live = push_ring_of_two(edit heap)
+  dead = push_ring_of_two(edit heap)
   heap.pop_to(1)
   heap.clear_table()
   expect heap.has(dead) and heap.stats().traces == 0
@@ -209,7 +198,7 @@ test "a dead cycle outlasts a batch, but not a trace" {
 test "a trace unsticks a count, unless seven fields still point at the object" {
   var heap = Heap.new()
   target = heap.push_new(0, 0)
-  holder = heap.push_holder(target, 9)
+  holder = push_holder(edit heap, target, 9)
   left = each(0..=9)
   for index in left..9 { heap.set_field(holder, index, Value.nil()) }
   expect heap.count(target) is none
@@ -221,9 +210,9 @@ test "a trace unsticks a count, unless seven fields still point at the object" {
 test "a field that was stored while a count was stuck is counted once a trace unsticks it" {
   var heap = Heap.new()
   target = heap.push_new(0, 0)
-  _ = heap.push_holder(target, 7)
+  push_holder(edit heap, target, 7)
   heap.pop()
-  _ = heap.push_holder(target, 1)
+  push_holder(edit heap, target, 1)
   heap.collect()
   expect heap.count(target) == 1
 
@@ -235,7 +224,7 @@ test "a field that was stored while a count was stuck is counted once a trace un
 test "an object that only a dead cycle pointed at is parked by the trace" {
   var heap = Heap.new()
   target = heap.push_new(0, 0)
-  cycle = heap.push_holder(target, 2)
+  cycle = push_holder(edit heap, target, 2)
   heap.set_field(cycle, 0, cycle)
   heap.pop()
   heap.collect()
@@ -271,7 +260,7 @@ test "garbage that counts can find needs no trace, and no more memory" {
 test "dead cycles bring on a trace, and need no more memory" {
   var heap = Heap.new(Options { initial_words: 100 })
   for n in 0..100 {
-    heap.push_cycle()
+    push_ring_of_two(edit heap)
     heap.pop_to(0)
     expect heap.stats().traces == n / 25
   }
@@ -302,8 +291,7 @@ test "a trace is enough if it leaves half of the heap free" {
   (live_words, capacity) = each((50, 100), (51, 200))
   var heap = Heap.new(Options { initial_words: 100 })
   heap.push_new(0, live_words - 1)
-  cycle = heap.push_new(0, 99 - live_words)
-  heap.set_field(cycle, 0, heap.pop())
+  make_dead_cycle(edit heap, 99 - live_words)
   heap.push_new(0, 0)
   expect heap.stats().traces == 1 and heap.stats().capacity_words == capacity
 }
@@ -361,8 +349,7 @@ test "a list that grows among dead cycles leaves room for a large object now and
   var heap = Heap.new(Options { initial_words: 1000 })
   heap.push(Value.nil())
   for turn in 0..50_000 {
-    cycle = heap.push_new(0, 19)
-    heap.set_field(cycle, 0, heap.pop())
+    make_dead_cycle(edit heap, 19)
     if turn % 50 == 0 { heap.pack(0, 1) }
     if turn % 500 == 0 {
       heap.push_new(0, 1999)
@@ -466,12 +453,6 @@ test "using a freed object panics" {
   })
 }
 
-fn Heap.take_notices(edit self) -> List<Int> {
-  var numbers = List<Int>()
-  while @take_notice() is some(number) { numbers.push(number) }
-  numbers
-}
-
 test "the notices from one batch come newest watch first, whatever held what" {
   var heap = Heap.new()
   a = heap.push_new(0, 0)
@@ -483,7 +464,7 @@ test "the notices from one batch come newest watch first, whatever held what" {
 
   heap.clear_table()
   expect heap.stats().notices == 3 and heap.stats().watched == 0
-  expect heap.take_notices() == [1, 3, 2] and heap.stats().notices == 0
+  expect take_notices(edit heap) == [1, 3, 2] and heap.stats().notices == 0
 }
 
 test "a watch that's replaced or cancelled gives no notice" {
@@ -495,13 +476,13 @@ test "a watch that's replaced or cancelled gives no notice" {
 
   heap.pop_to(0)
   heap.clear_table()
-  expect heap.take_notices() == [8, -6]
+  expect take_notices(edit heap) == [8, -6]
 }
 
 test "a trace's notices wait behind an earlier batch's" {
   var heap = Heap.new()
   stuck = heap.push_new(0, 0)
-  holder = heap.push_holder(stuck, 7)
+  holder = push_holder(edit heap, stuck, 7)
   heap.watch(holder, 1)
   heap.watch(stuck, 2)
   heap.pop_to(0)
@@ -509,30 +490,28 @@ test "a trace's notices wait behind an earlier batch's" {
   expect heap.stats().notices == 1
 
   heap.collect()
-  expect heap.take_notices() == [1, 2]
+  expect take_notices(edit heap) == [1, 2]
 }
 
 test "a call that runs a batch and then a trace gives the batch's notices first" {
   var heap = Heap.new(Options { max_words: 5 })
   heap.watch(heap.push_new(0, 0), 1)
-  heap.watch(heap.push_cycle(), 2)
+  heap.watch(push_ring_of_two(edit heap), 2)
   heap.pop_to(0)
   heap.push_new(0, 4)
-  expect heap.take_notices() == [1, 2]
+  expect take_notices(edit heap) == [1, 2]
 }
 
 test "a call that's refused still gives its notices, and a weak reference can be refused" {
   var heap = Heap.new(Options { max_words: 100 })
   kept = heap.push_new(0, 89)
-  cycle = heap.push_new(0, 1)
-  heap.set_field(cycle, 0, cycle)
-  heap.watch(heap.pop(), 9)
+  heap.watch(make_dead_cycle(edit heap), 9)
   expect heap.push_new(0, 20) fails OutOfMemory { .. }
-  expect heap.take_notices() == [9]
+  expect take_notices(edit heap) == [9]
 
   last = heap.push_new(0, 9)
   expect heap.make_weak(0) fails OutOfMemory { needed_words: 1, used_words: 100, max_words: 100 }
-  expect heap.locals.values() == [kept, last]
+  expect locals_of(heap) == [kept, last]
 }
 
 test "objects can share any number, and a full heap still takes watches" {
@@ -541,7 +520,7 @@ test "objects can share any number, and a full heap still takes watches" {
   for _ in 0..2 { heap.watch(heap.push_new(0, 0), number) }
   heap.pop_to(0)
   heap.collect()
-  expect heap.take_notices() == [number, number]
+  expect take_notices(edit heap) == [number, number]
 }
 
 test "a watch doesn't pass to the next object at its address" {
@@ -553,7 +532,7 @@ test "a watch doesn't pass to the next object at its address" {
   expect not heap.unwatch(heap.pop())
 
   heap.clear_table()
-  expect heap.take_notices() == [1]
+  expect take_notices(edit heap) == [1]
 }
 
 test "only a live object can be watched, or have its watch cancelled" {
@@ -566,16 +545,11 @@ test "only a live object can be watched, or have its watch cancelled" {
   })
 }
 
-fn Heap.push_weak(edit self, target: Value) -> Value {
-  @push(target)
-  @make_weak(0)
-}
-
 test "a weak reference takes its target's place on the stack, and has a tag and no fields" {
   var heap = Heap.new()
   target = heap.push_new(1, 0)
   weak = heap.make_weak(2)
-  expect heap.locals.values() == [weak] and weak.tag() == 2 and heap.field_count(weak) == 0
+  expect locals_of(heap) == [weak] and weak.tag() == 2 and heap.field_count(weak) == 0
   expect heap.is_weak(weak) and heap.stats().used_words == 2
   expect not [target, Value.nil(), int(Int(weak.bits >> 1))].any(value => heap.is_weak(value))
 }
@@ -584,7 +558,7 @@ test "a weak reference gives its target until that's freed, and never what has i
   set_time_limit(120s)
   var heap = Heap.new()
   target = heap.push_new(3, 2)
-  weak = heap.push_weak(target)
+  weak = push_weak(edit heap, target)
   heap.clear_table()
   expect heap.read_weak(weak) == target and heap.count(target) == 0
 
@@ -607,10 +581,10 @@ test "a weak reference gives its target until that's freed, and never what has i
 
 test "a dead cycle that's read from a weak reference and pushed is safe again" {
   var heap = Heap.new()
-  a = heap.push_cycle()
+  a = push_ring_of_two(edit heap)
   b = heap.field(a, 0)
   heap.pop_to(0)
-  weak = heap.push_weak(a)
+  weak = push_weak(edit heap, a)
   heap.clear_table()
   expect heap.read_weak(weak) == a
 
@@ -626,7 +600,7 @@ test "a dead cycle that's read from a weak reference and pushed is safe again" {
 test "a weak reference can be the target of another" {
   var heap = Heap.new()
   target = heap.push_new(0, 0)
-  inner = heap.push_weak(target)
+  inner = push_weak(edit heap, target)
   outer = heap.make_weak(0)
   expect heap.read_weak(outer) == inner and heap.read_weak(inner) == target
 
@@ -648,10 +622,10 @@ test "a million short-lived weak references leave their target and the heap as t
   set_time_limit(120s)
   var heap = Heap.new()
   target = heap.push_new(0, 1)
-  heap.set_field(target, 0, heap.push_weak(target))
+  heap.set_field(target, 0, push_weak(edit heap, target))
   heap.watch(heap.pop(), 4)
   for _ in 0..1_000_000 {
-    _ = heap.push_weak(target)
+    push_weak(edit heap, target)
     heap.pop()
   }
 
@@ -660,7 +634,7 @@ test "a million short-lived weak references leave their target and the heap as t
 
   heap.pop()
   heap.clear_table()
-  expect heap.stats().objects == 0 and heap.take_notices() == [4]
+  expect heap.stats().objects == 0 and take_notices(edit heap) == [4]
 }
 
 test "only a live object can be a target, even if there's no room for a weak reference" {
@@ -668,7 +642,7 @@ test "only a live object can be a target, even if there's no room for a weak ref
   (pick, max_words) = (each(0..3), each(2, 100))
   expect panics(() => {
     var heap = Heap.new(Options { max_words })
-    _ = heap.push_weak([heap.stale_reference(), Value.nil(), int(0)][pick])
+    push_weak(edit heap, [heap.stale_reference(), Value.nil(), int(0)][pick])
   })
 }
 
@@ -678,10 +652,10 @@ test "only a live weak reference can be read as one" {
   expect panics(() => {
     var heap = Heap.new()
     target = heap.push_new(0, 0)
-    stale = heap.push_weak(target)
+    stale = push_weak(edit heap, target)
     heap.pop()
     heap.clear_table()
-    _ = heap.push_weak(target)
+    push_weak(edit heap, target)
     _ = heap.read_weak([stale, target, Value.nil(), int(0)][pick])
   })
 }

@@ -2,6 +2,7 @@
 
 import random
 import ../deferred { Heap, Options, Stats, Value }
+import ./helpers { make_dead_cycle }
 
 fn should_give_up(stats: Stats, edit traces_seen: Int, max_words: Int) -> Bool {
   has_traced = stats.traces > traces_seen
@@ -15,12 +16,7 @@ fn gives_up(leaks: Bool) -> Bool {
   var heap = Heap.new(Options { max_words }), traces_seen = 0
   heap.push(Value.nil())
   for n in 0..20_000 {
-    if leaks and n % 10 == 0 {
-      heap.pack(0, 1)
-    } else {
-      cycle = heap.push_new(0, 1)
-      heap.set_field(cycle, 0, heap.pop())
-    }
+    if leaks and n % 10 == 0 { heap.pack(0, 1) } else { make_dead_cycle(edit heap) }
 
     if should_give_up(heap.stats(), edit traces_seen, max_words) { return true }
   }
@@ -63,8 +59,7 @@ fn rules_in_short_gaps(spare_words: Int) -> (Bool, Bool) {
   }
 
   while heap.stats().traces < 20 {
-    cycle = heap.push_new(0, 23)
-    heap.set_field(cycle, 0, heap.pop())
+    make_dead_cycle(edit heap, 23)
     if should_give_up(heap.stats(), edit traces_seen, max_words) { is_too_full = true }
     if traces_too_often(heap.stats(), edit earlier) { is_too_often = true }
   }

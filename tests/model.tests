@@ -4,6 +4,7 @@
 
 import random
 import ../deferred { Heap, Options, TooManyWatches, Value }
+import ./helpers { locals_of }
 
 // Only a weak reference has a target, which is nil once that has been freed.
 type ModelObject { tag: u8, fields: List<Value>, target: Value?, is_stuck: Bool = false }
@@ -339,7 +340,7 @@ fn Run.step_and_compare(edit self, step: Step) {
   // This doesn't depend on the model's idea of what a batch or a trace should free.
   expect @model.reachable().all(name => @heap.has(name))
 
-  expect List.filled_by(@heap.stack_size(), slot => @heap.local(slot)) == @model.locals
+  expect locals_of(@heap) == @model.locals
   expect names_before.all(name => @heap.has(name) == @model.objects.has(name))
   for name, object in @model.objects {
     expect name.tag() == object.tag and @heap.count(name) == @model.count(name)

@@ -3,9 +3,7 @@
 
 import random
 import ../deferred { Heap, Options, Value }
-
-// A number below 2^bits, which is as likely to have few bits as many.
-fn draw(edit rng: random.Rng, bits: Int) -> Int { rng.below(1 << rng.between(0, bits)) }
+import ./helpers { draw, make_dead_cycle }
 
 // How a program chooses the number of fields for each short-lived object.
 type Widths = at_random | growing | shrinking | in_phases
@@ -61,10 +59,7 @@ test "a heap stays in proportion to what's reachable, whatever comes and goes ar
   heap.push(Value.nil())  // The latest short-lived object.
 
   for turn in 0..turns {
-    if cycle_fields > 0 {
-      cycle = heap.push_new(0, cycle_fields)
-      heap.set_field(cycle, 0, heap.pop())
-    }
+    if cycle_fields > 0 { make_dead_cycle(edit heap, cycle_fields) }
 
     if turn % turns_per_temporary == 0 {
       heap.push_new(0, widths.choose(edit rng, widest, turn, turns))
@@ -146,15 +141,14 @@ fn has_room_after_cycles(initial_words: Int, collects: Bool) -> Bool {
   var heap = Heap.new(Options { initial_words, max_words })
   heap.push(Value.nil())
   for n in 0..max_words {
-    pair = heap.push_new(0, 2)
     if n % 100 == 0 {
+      pair = heap.push_new(0, 2)
       heap.set_field(pair, 0, heap.local(0))
-      heap.set_local(0, pair)
+      heap.set_local(0, heap.pop())
     } else {
-      heap.set_field(pair, 0, pair)
+      make_dead_cycle(edit heap, 2)
     }
 
-    heap.pop()
     if collects and n % (max_words / 10) == 0 { heap.collect() }
   }
 

@@ -3,9 +3,7 @@
 
 import random
 import ../deferred { Heap, Options, Value }
-
-// A number below 2^bits, which is as likely to have few bits as many.
-fn draw(edit rng: random.Rng, bits: Int) -> Int { rng.below(1 << rng.between(0, bits)) }
+import ./helpers { draw, push_cycle, push_holder, take_notices }
 
 // The objects that hold places are watched under 0 and up, and are in the array on top of the
 // stack.
@@ -21,15 +19,14 @@ fn Crowd.new(edit rng: random.Rng) -> Crowd {
 
   // No batch can free these. Each is in a cycle, or has seven fields to keep its count stuck.
   for number in 0..held {
-    object = heap.push_new(0, 1)
     if rng.below(2) == 0 {
-      heap.set_field(object, 0, object)
+      heap.watch(push_cycle(edit heap), number)
     } else {
-      for _ in 1..7 { heap.push(object) }
-      heap.pack(0, 7)
+      heap.push_new(0, 1)
+      stuck = heap.pop()
+      push_holder(edit heap, stuck, 7)
+      heap.watch(stuck, number)
     }
-
-    heap.watch(object, number)
   }
 
   heap.pack(0, held)
@@ -39,9 +36,7 @@ fn Crowd.new(edit rng: random.Rng) -> Crowd {
 fn Crowd.churn(edit self) {
   @heap.watch(@heap.push_new(0, 1), -1)
   @heap.pop()
-  while @heap.take_notice() is some(number) {
-    if number >= 0 { @noticed.push(number) }
-  }
+  @noticed += take_notices(edit @heap).filter(number => number >= 0)
 }
 
 // A trace visits every local, and every word that's in use.

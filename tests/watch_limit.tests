@@ -3,25 +3,9 @@
 import sim
 import tasks
 import ../deferred { Heap, Options, TooManyWatches, Value }
+import ./helpers { locals_of, push_cycle, push_ring_of_two, take_notices }
 
 fn limited_to(max_watched: Size) -> Heap { Heap.new(Options { max_watched }) }
-
-fn locals_of(heap: Heap) -> List<Value> {
-  List.filled_by(heap.stack_size(), slot => heap.local(slot))
-}
-
-fn take_notices(edit heap: Heap) -> List<Int> {
-  var numbers = List<Int>()
-  while heap.take_notice() is some(number) { numbers.push(number) }
-  numbers
-}
-
-// Pushes an object whose one field points at itself.
-fn push_cycle(edit heap: Heap) -> Value {
-  object = heap.push_new(0, 1)
-  heap.set_field(object, 0, object)
-  object
-}
 
 test "a watch is refused when as many as the limit can be reached" {
   var heap = limited_to(2)
@@ -62,11 +46,9 @@ test "a watch at the limit frees dead watched objects, and their notices don't c
 
 test "a watch at the limit frees a dead cycle" {
   var heap = limited_to(2)
-  (a, b) = (heap.push_new(0, 1), heap.push_new(0, 1))
-  heap.set_field(a, 0, b)
-  heap.set_field(b, 0, a)
-  heap.watch(a, 1)
-  heap.watch(b, 2)
+  push_ring_of_two(edit heap)
+  heap.watch(heap.local(0), 1)
+  heap.watch(heap.local(1), 2)
   heap.pop()
   weak = heap.make_weak(0)
   expect locals_of(heap) == [weak]
