@@ -6,6 +6,7 @@
 
 import deferred { Heap, Value }
 import random
+import ./common { check, count_pairs, pair_tag, push_tree }
 
 const call_count = 40_000_000
 const max_call_depth = 100
@@ -13,7 +14,6 @@ const record_count = 200_000
 const kept_tree_depth = 18       // 524,287 pairs
 const temporary_tree_depth = 15  // 65,535 pairs
 
-const pair_tag: u8 = 1
 const environment_tag: u8 = 2
 const closure_tag: u8 = 3
 const record_tag: u8 = 4
@@ -27,30 +27,7 @@ const step_field = 2
 
 type Interpreter { heap: Heap = Heap.new(), rng: random.Rng = random.new(1), calls: Int = 0 }
 
-fn check(holds: Bool, what: Str) {
-  if not holds { panic("expected {what}") }
-}
-
 fn number(value: Value) -> Int { value.int() else panic("expected an integer") }
-
-fn push_tree(edit heap: Heap, depth: Size) {
-  if depth == 0 {
-    heap.push_new(pair_tag, 2)
-    return
-  }
-
-  // allow(may-not-terminate): the depth goes down by one, from at most 18.
-  push_tree(edit heap, depth - 1)
-  push_tree(edit heap, depth - 1)
-  heap.pack(pair_tag, 2)
-}
-
-fn count_pairs(heap: Heap, tree: Value) -> Int {
-  if tree.is_nil() { return 0 }
-
-  // allow(may-not-terminate): these trees have no cycles, and are at most 18 deep.
-  1 + count_pairs(heap, heap.field(tree, 0)) + count_pairs(heap, heap.field(tree, 1))
-}
 
 // Puts a new record in the array. Its first field is its index there.
 fn Interpreter.store_record(edit self, index: Size) {

@@ -2,10 +2,8 @@
 
 import deferred { Heap, Options, OutOfMemory, TooManyWatches, Value }
 import random
-
-fn check(holds: Bool, what: Str) {
-  if not holds { panic("expected {what}") }
-}
+import /tests/helpers { push_cycle, push_ring_of_two }
+import ./common { check, count_pairs, push_tree }
 
 // Each workload returns how many of its operations it did.
 fn move_locals(edit heap: Heap) -> Int {
@@ -33,25 +31,6 @@ fn make_temporaries(edit heap: Heap) -> Int {
   pairs
 }
 
-fn push_tree(edit heap: Heap, depth: Size) {
-  if depth == 0 {
-    heap.push_new(0, 2)
-    return
-  }
-
-  // allow(may-not-terminate): the depth goes down by one, from at most 20.
-  push_tree(edit heap, depth - 1)
-  push_tree(edit heap, depth - 1)
-  heap.pack(0, 2)
-}
-
-fn count_nodes(heap: Heap, tree: Value) -> Int {
-  if tree.is_nil() { return 0 }
-
-  // allow(may-not-terminate): these trees have no cycles, and are at most 20 deep.
-  1 + count_nodes(heap, heap.field(tree, 0)) + count_nodes(heap, heap.field(tree, 1))
-}
-
 // Builds, walks and drops many trees beside one that stays.
 fn grow_trees(edit heap: Heap) -> Int {
   push_tree(edit heap, 20)
@@ -59,11 +38,11 @@ fn grow_trees(edit heap: Heap) -> Int {
   for _ in 0..200 {
     push_tree(edit heap, 16)
     tree = heap.pop()
-    nodes += count_nodes(heap, tree)
+    nodes += count_pairs(heap, tree)
   }
 
   check(nodes == 200 * ((1 << 17) - 1), "whole trees")
-  check(count_nodes(heap, heap.peek()) == (1 << 21) - 1, "the first tree to be whole")
+  check(count_pairs(heap, heap.peek()) == (1 << 21) - 1, "the first tree to be whole")
   nodes + (1 << 21) - 1
 }
 
@@ -87,9 +66,8 @@ fn drop_long_list(edit heap: Heap) -> Int {
 fn drop_cycles(edit heap: Heap) -> Int {
   cycles = 10_000_000
   for _ in 0..cycles {
-    first = heap.push_new(0, 1)
-    heap.set_field(first, 0, heap.pack(0, 1))
-    heap.pop()
+    push_ring_of_two(edit heap)
+    heap.pop_to(0)
   }
 
   check(heap.stats().capacity_words == Options {}.initial_words, "no growth")
@@ -204,8 +182,7 @@ fn drop_files(edit heap: Heap) -> Int {
   var open = 0
   files = 10_000_000
   for n in 0..files {
-    file = heap.push_new(0, 1)
-    if n % 10 == 0 { heap.set_field(file, 0, file) }
+    if n % 10 == 0 { push_cycle(edit heap) } else { heap.push_new(0, 1) }
     open += 1
     heap.watch(heap.pop(), n)
     while heap.take_notice() is not none { open -= 1 }

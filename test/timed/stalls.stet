@@ -3,14 +3,10 @@
 
 import deferred { Heap, Options, OutOfMemory, TooManyWatches, Value }
 import random
+import /tests/helpers { push_cycle }
+import ../common { check }
 
 const million = 1_000_000
-
-fn check(holds: Bool, what: Str) {
-  if holds { return }
-  Log.line("expected {what}")
-  panic("a check failed")
-}
 
 // Each run returns how long its timed part took. A slow one gets two more tries, so that a busy
 // machine doesn't decide it.
@@ -26,12 +22,6 @@ fn check_time(
   }
 
   check(false, "{name} to take under {limit}")
-}
-
-fn push_cycle(edit heap: Heap) -> Value {
-  cycle = heap.push_new(0, 1)
-  heap.set_field(cycle, 0, cycle)
-  cycle
 }
 
 // Watches and drops the top local, and counts each notice that's waiting.
@@ -109,7 +99,7 @@ fn churn_and_trace_after_a_list() -> Duration {
   var heap = heap_that_was_large(), times_noticed = List.filled(million, 0)
   start = Clock.monotonic()
   for number in 0..million {
-    _ = push_cycle(edit heap)
+    push_cycle(edit heap)
     churn(edit heap, number, edit times_noticed)
   }
 

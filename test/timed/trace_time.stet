@@ -3,6 +3,7 @@
 
 import deferred { Heap, Options, Value }
 import random
+import ../common { check }
 
 const large_words = 4_000_000
 const traces = 20
@@ -68,7 +69,7 @@ fn History.trace_time(self, words_between: Int) -> Duration {
     times.push(Clock.monotonic() - start)
   }
 
-  if heap.stats().objects != @kept { panic("expected just the kept objects to be left") }
+  check(heap.stats().objects == @kept, "just the kept objects to be left")
   times.sorted()[0]
 }
 
