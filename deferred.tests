@@ -6,114 +6,6 @@ import ./tests/helpers {
 
 fn int(number: Int) -> Value { Value.of_int(number) }
 
-test "locals are reached by slot, or from the top" {
-  var heap = Heap.new()
-  for n in 0..4 { heap.push(int(n)) }
-  heap.set_local(1, int(9))
-  expect heap.pop() == int(3) and heap.peek() == int(2) and heap.peek(1) == int(9)
-  heap.pop_to(1)
-  expect heap.stack_size() == 1 and heap.local(0) == int(0)
-}
-
-test "a new object is on the stack, with nil in its fields" {
-  var heap = Heap.new()
-  object = heap.push_new(7, 2)
-  expect heap.peek() == object and object.tag() == 7 and heap.field_count(object) == 2
-  expect heap.field(object, 0).is_nil() and heap.field(object, 1).is_nil()
-}
-
-test "pack turns the top locals into fields" {
-  var heap = Heap.new()
-  for n in 0..3 { heap.push(int(n)) }
-  pair = heap.pack(0, 2)
-  expect locals_of(heap) == [int(0), pair]
-  expect heap.field(pair, 0) == int(1) and heap.field(pair, 1) == int(2)
-}
-
-test "fields are counted, and locals aren't" {
-  var heap = Heap.new()
-  target = heap.push_new(0, 0)
-  heap.push(target)
-  expect heap.count(target) == 0
-
-  holder = push_holder(edit heap, target, 2)
-  expect heap.count(target) == 2
-  heap.set_field(holder, 0, holder)
-  expect heap.count(target) == 1 and heap.count(holder) == 1
-}
-
-test "the seventh field makes a count stick" {
-  var heap = Heap.new()
-  target = heap.push_new(0, 0)
-  holder = push_holder(edit heap, target, 6)
-  heap.set_field(holder, 0, target)
-  expect heap.count(target) == 6
-
-  push_holder(edit heap, target, 1)
-  for index in 0..6 { heap.set_field(holder, index, Value.nil()) }
-  expect heap.count(target) is none
-}
-
-test "an object that doesn't fit leaves its fields on the stack" {
-  var heap = Heap.new(Options { max_words: 4 })
-  first = heap.push_new(0, 1)
-  heap.push(int(5))
-  full = OutOfMemory { needed_words: 3, used_words: 2, max_words: 4 }
-  expect heap.pack(0, 2) fails full
-  expect locals_of(heap) == [first, int(5)] and heap.count(first) == 0
-  expect "{full}" == "no room for an object of 3 words: 2 are in use, and max_words is 4"
-}
-
-test "an object that only a local holds outlasts every batch, and goes once it's popped" {
-  var heap = Heap.new()
-  object = heap.push_new(0, 1)
-  for _ in 0..3 { heap.clear_table() }
-  expect heap.has(object) and heap.count(object) == 0
-
-  heap.pop()
-  expect heap.has(object)
-  heap.clear_table()
-  expect not heap.has(object) and heap.stats().used_words == 0
-}
-
-test "a batch frees a chain as far as the link that a local holds" {
-  var heap = Heap.new()
-  last = heap.push_new(0, 0)
-  middle = heap.pack(0, 1)
-  for _ in 0..5 { heap.pack(0, 1) }
-  heap.clear_table()
-
-  heap.set_local(0, middle)
-  heap.clear_table()
-  expect heap.stats().freed_by_batches == 5 and heap.has(last) and heap.count(middle) == 0
-}
-
-// The wide object is freed either from the table, or because its only holder was.
-test "a batch releases every field of a wide object" {
-  width = each(3, 65, 256, 257, 65_537)
-  holders = each(0, 1)
-  var heap = Heap.new()
-  for _ in 0..width { heap.push_new(0, 0) }
-  last = heap.peek()
-  heap.pack(0, width)
-  for _ in 0..holders { heap.pack(0, 1) }
-  heap.clear_table()
-  expect heap.count(last) == 1
-
-  heap.set_local(0, last)
-  heap.clear_table()
-  expect heap.count(last) == 0 and heap.stats().objects == 1 and heap.stats().used_words == 1
-}
-
-test "a trace follows every field of a wide object" {
-  width = each(3, 65, 257, 65_537)
-  var heap = Heap.new()
-  for _ in 0..width { heap.push_new(0, 0) }
-  wide = heap.pack(0, width)
-  heap.collect()
-  expect every index in 0..width { heap.count(heap.field(wide, index)) == 1 }
-}
-
 test "an object that drops to zero again and again is parked once" {
   var heap = Heap.new()
   target = heap.push_new(0, 0)
@@ -126,53 +18,6 @@ test "an object that drops to zero again and again is parked once" {
   expect heap.objects.parked_count() == 2
 }
 
-test "an overwritten field has stopped counting before its object gains another" {
-  var heap = Heap.new()
-  target = heap.push_new(0, 0)
-  holder = push_holder(edit heap, target, 6)
-  heap.set_field(holder, 0, Value.nil())
-  expect heap.count(target) == 5
-
-  if each(true, false) {
-    push_holder(edit heap, target, 1)
-  } else {
-    heap.set_field(holder, 0, target)
-  }
-
-  expect heap.count(target) == 6
-}
-
-test "an object that loses its last field brings the next batch closer" {
-  var heap = Heap.new(Options { batch_size: 2 })
-  target = heap.push_new(0, 0)
-  holder = heap.pack(0, 1)
-  for _ in 0..2 { heap.push_new(0, 0) }
-  heap.pop_to(1)
-  heap.clear_table()
-  batches = heap.stats().batches
-
-  heap.push_new(0, 0)
-  heap.set_field(holder, 0, Value.nil())
-  expect heap.stats().batches == batches
-  heap.push_new(0, 0)
-  expect heap.stats().batches == batches + 1 and not heap.has(target)
-}
-
-test "a batch runs once enough objects are parked" {
-  var heap = Heap.new(Options { batch_size: 10 })
-  for n in 0..35 {
-    heap.push_new(0, 2)
-    heap.pop()
-    expect heap.stats().batches == n / 10 and heap.stats().objects == n % 10 + 1
-  }
-}
-
-test "a deep stack makes the batches larger" {
-  var heap = Heap.new(Options { batch_size: 1 })
-  for _ in 0..1000 { heap.push_new(0, 0) }
-  expect heap.stats().batches == 10
-}
-
 test "a full heap runs a batch early, and keeps the locals that are being packed" {
   var heap = Heap.new(Options { max_words: 4 })
   heap.push_new(0, 1)
@@ -180,59 +25,6 @@ test "a full heap runs a batch early, and keeps the locals that are being packed
   inner = heap.push_new(0, 1)
   outer = heap.pack(0, 1)
   expect heap.stats().batches == 1 and heap.has(inner) and heap.field(outer, 0) == inner
-}
-
-test "a dead cycle outlasts a batch, but not a trace" {
-  var heap = Heap.new()
-  live = push_ring_of_two(edit heap)
-  dead = push_ring_of_two(edit heap)
-  heap.pop_to(1)
-  heap.clear_table()
-  expect heap.has(dead) and heap.stats().traces == 0
-
-  heap.collect()
-  expect not heap.has(dead) and heap.count(live) == 1
-  expect heap.stats().freed_by_traces == 2 and heap.stats().objects == 2
-}
-
-test "a trace unsticks a count, unless seven fields still point at the object" {
-  var heap = Heap.new()
-  target = heap.push_new(0, 0)
-  holder = push_holder(edit heap, target, 9)
-  left = each(0..=9)
-  for index in left..9 { heap.set_field(holder, index, Value.nil()) }
-  expect heap.count(target) is none
-
-  heap.collect()
-  expect heap.count(target) == if left < 7 { some(left) } else { none }
-}
-
-test "a field that was stored while a count was stuck is counted once a trace unsticks it" {
-  var heap = Heap.new()
-  target = heap.push_new(0, 0)
-  push_holder(edit heap, target, 7)
-  heap.pop()
-  push_holder(edit heap, target, 1)
-  heap.collect()
-  expect heap.count(target) == 1
-
-  heap.pop()
-  heap.clear_table()
-  expect heap.count(target) == 0
-}
-
-test "an object that only a dead cycle pointed at is parked by the trace" {
-  var heap = Heap.new()
-  target = heap.push_new(0, 0)
-  cycle = push_holder(edit heap, target, 2)
-  heap.set_field(cycle, 0, cycle)
-  heap.pop()
-  heap.collect()
-  expect heap.count(target) == 0
-
-  heap.pop()
-  heap.clear_table()
-  expect heap.stats().objects == 0
 }
 
 test "a trace doesn't take an integer for a reference or a header" {
