@@ -262,7 +262,7 @@ The claims are in deferred.stet. They're about a picture of the heap that only p
 - A full heap does trace when the batch recovered too little, and its budget and capacity grow just as described above.
 - A new watch at the limit runs one batch, and a trace just when the points above call for one. It runs neither if the limit is 0.
 - When over three quarters of the places are held, dead objects give theirs up before the batches have cost eight traces, and live ones bring on few traces (tests/watch_cost.tests).
-- The capacity stays within 16 times the most that was reachable, in the programs that tests/room.tests draws. Objects never move, so a program that sets out to leave short gaps can do worse.
+- The capacity stays within 16 times the most that was reachable, in the programs that tests/room_cost.tests draws. Objects never move, so a program that sets out to leave short gaps can do worse.
 - Short-lived objects in a heap near its limit seldom cause a *merge*, which walks the whole heap to put its free words together. Nor does enlarging the records of a heap that was once full, in any order.
 - A trace in a heap that was once large takes about as long as in one that stayed small (test/timed/trace_time.stet).
 - No free word is lost, and an object is refused only if it fits in no gap between the reachable ones.

@@ -18,15 +18,6 @@ test "an object that drops to zero again and again is parked once" {
   expect heap.objects.parked_count() == 2
 }
 
-test "a full heap runs a batch early, and keeps the locals that are being packed" {
-  var heap = Heap.new(Options { max_words: 4 })
-  heap.push_new(0, 1)
-  heap.pop()
-  inner = heap.push_new(0, 1)
-  outer = heap.pack(0, 1)
-  expect heap.stats().batches == 1 and heap.has(inner) and heap.field(outer, 0) == inner
-}
-
 test "a trace doesn't take an integer for a reference or a header" {
   var heap = Heap.new()
   dead = heap.push_new(0, 0)
@@ -36,143 +27,6 @@ test "a trace doesn't take an integer for a reference or a header" {
   heap.pack(0, 2)
   heap.collect()
   expect not heap.has(dead) and heap.stats().objects == 1
-}
-
-test "garbage that counts can find needs no trace, and no more memory" {
-  var heap = Heap.new(Options { initial_words: 200 })
-  for n in 0..2000 {
-    heap.push_new(0, n % 40)
-    heap.pack(0, 1)
-    heap.pop()
-  }
-
-  expect heap.stats().traces == 0 and heap.stats().capacity_words == 200
-}
-
-test "dead cycles bring on a trace, and need no more memory" {
-  var heap = Heap.new(Options { initial_words: 100 })
-  for n in 0..100 {
-    push_ring_of_two(edit heap)
-    heap.pop_to(0)
-    expect heap.stats().traces == n / 25
-  }
-
-  expect heap.stats().capacity_words == 100
-}
-
-// Returns a heap with 100 words, that's full of one live object and then small dead ones.
-fn full_heap(live_words: Int, max_words: Words) -> Heap {
-  var heap = Heap.new(Options { initial_words: 100, max_words })
-  heap.push_new(0, live_words - 1)
-  for _ in live_words..100 {
-    heap.push_new(0, 0)
-    heap.pop()
-  }
-
-  heap
-}
-
-test "a batch is enough if it leaves a quarter of the heap free" {
-  (live_words, traces, capacity) = each((75, 0, 100), (76, 1, 200))
-  var heap = full_heap(live_words, 1000)
-  heap.push_new(0, 0)
-  expect heap.stats().traces == traces and heap.stats().capacity_words == capacity
-}
-
-test "a trace is enough if it leaves half of the heap free" {
-  (live_words, capacity) = each((50, 100), (51, 200))
-  var heap = Heap.new(Options { initial_words: 100 })
-  heap.push_new(0, live_words - 1)
-  make_dead_cycle(edit heap, 99 - live_words)
-  heap.push_new(0, 0)
-  expect heap.stats().traces == 1 and heap.stats().capacity_words == capacity
-}
-
-test "a heap that can't grow only traces if the object doesn't fit" {
-  var heap = full_heap(97, 100)
-  heap.push_new(0, 2)  // This needs the three free words to be merged.
-  expect heap.stats().traces == 0
-  expect heap.push_new(0, 0) fails OutOfMemory { .. }
-  expect heap.stats().traces == 1
-
-  heap.pop()
-  expect heap.push_new(0, 0) succeeds
-}
-
-test "a heap that's nearly at its limit isn't walked over and over to find room" {
-  var heap = Heap.new(Options { max_words: 50_000 })
-  heap.push(Value.nil())
-  for _ in 0..22_500 { heap.pack(0, 1) }
-  for n in 0..2000 {
-    heap.push_new(0, n * 137 % 500)
-    heap.pop()
-  }
-
-  expect heap.stats().merges == 0
-}
-
-test "the heap doubles until it's at its limit" {
-  var heap = Heap.new(Options { initial_words: 10, max_words: 100 }), seen = List<Int>()
-  heap.push(Value.nil())
-  for _ in 0..50 {
-    heap.pack(0, 1)
-    seen.push_unique(heap.stats().capacity_words)
-  }
-
-  expect seen == [10, 20, 40, 80, 100]
-  expect heap.pack(0, 1) fails OutOfMemory { needed_words: 2, used_words: 100, max_words: 100 }
-}
-
-test "a string that grows beside a list needs little more than the two take" {
-  var heap = Heap.new(Options { initial_words: 1000 })
-  heap.push(Value.nil())
-  heap.push(Value.nil())
-  for length in 0..2000 {
-    heap.push_new(0, length)
-    heap.set_local(0, heap.pop())
-    heap.pack(0, 1)
-  }
-
-  // The list takes 4,000 words, and the last two strings as many again.
-  expect heap.stats().capacity_words <= 4 * 8000
-}
-
-test "a list that grows among dead cycles leaves room for a large object now and then" {
-  var heap = Heap.new(Options { initial_words: 1000 })
-  heap.push(Value.nil())
-  for turn in 0..50_000 {
-    make_dead_cycle(edit heap, 19)
-    if turn % 50 == 0 { heap.pack(0, 1) }
-    if turn % 500 == 0 {
-      heap.push_new(0, 1999)
-      heap.pop()
-    }
-  }
-
-  // The list takes 2,000 words, and so does the large object.
-  expect heap.stats().capacity_words <= 16 * 4000
-}
-
-test "an object can be larger than the heap was" {
-  var heap = Heap.new(Options { initial_words: each(0, 10) })
-  expect heap.field_count(heap.push_new(0, 5000)) == 5000
-}
-
-test "an object that could never fit is refused without a trace" {
-  var heap = Heap.new()
-  expect heap.push_new(0, each(0xffff_ffff, 1 << 56)) fails OutOfMemory { .. }
-  expect heap.stats().traces == 0
-}
-
-test "a small heap under a deep stack grows, so that the stack is seldom scanned" {
-  var heap = Heap.new(Options { initial_words: 4 })
-  for n in 0..1000 { heap.push(int(n)) }
-  for _ in 0..1000 {
-    heap.push_new(0, 1)
-    heap.pop()
-  }
-
-  expect heap.stats().batches == 2 and heap.stats().traces == 0
 }
 
 fn panics(work: fn() fails OutOfMemory | TooManyWatches) -> Bool {

@@ -1,9 +1,51 @@
-// Draws small programs, and checks what finding room for their objects costs. No claim says where
-// an object goes, and the plain version in model.tests is just told.
+// What finding room for objects costs, in a few programs and then in drawn ones. No claim says
+// where an object goes, and the plain version in model.tests is just told.
 
 import random
 import ../deferred { Heap, Options, Value }
 import ./helpers { draw, make_dead_cycle }
+
+test "a heap that's nearly at its limit isn't walked over and over to find room" {
+  var heap = Heap.new(Options { max_words: 50_000 })
+  heap.push(Value.nil())
+  for _ in 0..22_500 { heap.pack(0, 1) }
+  for n in 0..2000 {
+    heap.push_new(0, n * 137 % 500)
+    heap.pop()
+  }
+
+  expect heap.stats().merges == 0
+}
+
+test "a string that grows beside a list needs little more than the two take" {
+  var heap = Heap.new(Options { initial_words: 1000 })
+  heap.push(Value.nil())
+  heap.push(Value.nil())
+  for length in 0..2000 {
+    heap.push_new(0, length)
+    heap.set_local(0, heap.pop())
+    heap.pack(0, 1)
+  }
+
+  // The list takes 4,000 words, and the last two strings as many again.
+  expect heap.stats().capacity_words <= 4 * 8000
+}
+
+test "a list that grows among dead cycles leaves room for a large object now and then" {
+  var heap = Heap.new(Options { initial_words: 1000 })
+  heap.push(Value.nil())
+  for turn in 0..50_000 {
+    make_dead_cycle(edit heap, 19)
+    if turn % 50 == 0 { heap.pack(0, 1) }
+    if turn % 500 == 0 {
+      heap.push_new(0, 1999)
+      heap.pop()
+    }
+  }
+
+  // The list takes 2,000 words, and so does the large object.
+  expect heap.stats().capacity_words <= 16 * 4000
+}
 
 // How a program chooses the number of fields for each short-lived object.
 type Widths = at_random | growing | shrinking | in_phases
