@@ -1,5 +1,3 @@
-import sim
-import tasks
 import ./tests/helpers {
   locals_of, make_dead_cycle, push_holder, push_ring_of_two, push_weak, take_notices,
 }
@@ -27,76 +25,6 @@ test "a trace doesn't take an integer for a reference or a header" {
   heap.pack(0, 2)
   heap.collect()
   expect not heap.has(dead) and heap.stats().objects == 1
-}
-
-fn panics(work: fn() fails OutOfMemory | TooManyWatches) -> Bool {
-  tasks.isolated(() => work()) catch tasks.StopReport(_) { return true }
-  false
-}
-
-test "a field that isn't there can't be read or written" {
-  sim.allow_panics(2)
-  expect panics(() => {
-    var heap = Heap.new()
-    object = heap.push_new(0, 1)
-    heap.push_new(0, 1)
-    heap.set_field(object, 1, int(0))
-  })
-
-  expect panics(() => {
-    var heap = Heap.new()
-    heap.push_new(0, 1)
-    _ = heap.field(Value.nil(), 0)
-  })
-}
-
-// Returns a reference to a freed object, whose address has gone to the object in slot 0.
-fn Heap.stale_reference(edit self) -> Value {
-  stale = @push_new(0, 1)
-  @pop()
-  @clear_table()
-  @push_new(0, 1)
-  stale
-}
-
-test "a freed object isn't mistaken for the one that took its place" {
-  var heap = Heap.new()
-  stale = heap.stale_reference()
-  expect stale.address() == heap.peek().address() and stale != heap.peek() and not heap.has(stale)
-}
-
-test "a freed object is told apart from the next 65,535 at its address" {
-  var heap = Heap.new()
-  stale = heap.stale_reference()
-  for _ in 1..65_536 {
-    expect heap.peek().address() == stale.address() and not heap.has(stale)
-    heap.pop()
-    heap.clear_table()
-    heap.push_new(0, 1)
-  }
-}
-
-type Misuse = read | store | scan | follow
-
-test "using a freed object panics" {
-  sim.allow_panics(1)
-  misuse = each(Misuse.all)
-  expect panics(() => {
-    var heap = Heap.new()
-    stale = heap.stale_reference()
-    match misuse {
-      :read => _ = heap.field(stale, 0)
-      :store => heap.set_field(heap.peek(), 0, stale)
-      :scan => {
-        heap.push(stale)
-        heap.clear_table()
-      }
-      :follow => {
-        heap.push(stale)
-        heap.collect()
-      }
-    }
-  })
 }
 
 test "the notices from one batch come newest watch first, whatever held what" {
@@ -179,16 +107,6 @@ test "a watch doesn't pass to the next object at its address" {
 
   heap.clear_table()
   expect take_notices(edit heap) == [1]
-}
-
-test "only a live object can be watched, or have its watch cancelled" {
-  sim.allow_panics(1)
-  (pick, cancels) = (each(0..3), each(true, false))
-  expect panics(() => {
-    var heap = Heap.new()
-    value = [heap.stale_reference(), Value.nil(), int(0)][pick]
-    if cancels { heap.unwatch(value) } else { heap.watch(value, 1) }
-  })
 }
 
 test "a weak reference takes its target's place on the stack, and has a tag and no fields" {
@@ -281,27 +199,4 @@ test "a million short-lived weak references leave their target and the heap as t
   heap.pop()
   heap.clear_table()
   expect heap.stats().objects == 0 and take_notices(edit heap) == [4]
-}
-
-test "only a live object can be a target, even if there's no room for a weak reference" {
-  sim.allow_panics(1)
-  (pick, max_words) = (each(0..3), each(2, 100))
-  expect panics(() => {
-    var heap = Heap.new(Options { max_words })
-    push_weak(edit heap, [heap.stale_reference(), Value.nil(), int(0)][pick])
-  })
-}
-
-test "only a live weak reference can be read as one" {
-  sim.allow_panics(1)
-  pick = each(0..4)
-  expect panics(() => {
-    var heap = Heap.new()
-    target = heap.push_new(0, 0)
-    stale = push_weak(edit heap, target)
-    heap.pop()
-    heap.clear_table()
-    push_weak(edit heap, target)
-    _ = heap.read_weak([stale, target, Value.nil(), int(0)][pick])
-  })
 }

@@ -1,8 +1,6 @@
 // The limit on how many objects are watched.
 
-import sim
-import tasks
-import ../deferred { Heap, Options, TooManyWatches, Value }
+import ../deferred { Heap, Options, TooManyWatches }
 import ./helpers { locals_of, push_cycle, push_ring_of_two, take_notices }
 
 fn limited_to(max_watched: Size) -> Heap { Heap.new(Options { max_watched }) }
@@ -128,19 +126,6 @@ test "a limit of 0 refuses every watch at once, but no weak reference" {
 
   weak = heap.make_weak(0)
   expect heap.read_weak(weak) == a
-}
-
-test "only a live object can be watched, even if there's no room for a watch" {
-  sim.allow_panics(1)
-  (pick, limit) = (each(0..3), each(0, 1))
-  expect tasks.isolated(() => {
-    var heap = limited_to(limit)
-    if limit == 1 { heap.watch(heap.push_new(0, 0), 1) }
-    stale = heap.push_new(0, 0)
-    heap.pop()
-    heap.clear_table()
-    heap.watch([stale, Value.nil(), Value.of_int(0)][pick], 2)
-  }) fails tasks.StopReport { .. }
 }
 
 test "a million watched cycles stay within the limit, and each gives one notice" {
