@@ -10,15 +10,19 @@ import you/deferred { Heap, Value }
 
 fn main() {
   var heap = Heap.new()
+
+  // Replace two locals with an object that has tag 1, and has them as its fields.
   heap.push(Value.of_int(42))
   heap.push(Value.nil())
-  pair = heap.pack(1, 2)  // Replaces those two locals with an object that has tag 1.
+  pair = heap.pack(1, 2)
 
-  heap.clear_table()  // Its count is zero, but a local holds it.
+  // Run a batch. The pair's count is zero, but a local holds it.
+  heap.clear_table()
   Console.print("{heap.field(pair, 0)}")  // 42
 
+  // Once that local has gone, a batch frees it. Batches also run by themselves.
   heap.pop()
-  heap.clear_table()  // Batches also run by themselves, as you make objects.
+  heap.clear_table()
   Console.print("{heap.has(pair)}")  // false
 }
 ```
@@ -61,10 +65,27 @@ Neither grows past `max_words`. One that's there only needs room for the one obj
 **To give up sooner, read the statistics.** A heap never refuses an object that fits, so a program that leaks and also makes cycles can spend minutes in traces before it's refused. `used_words` includes dead objects, but just after a trace it's what was reachable. So after making an object, see whether `traces` has gone up, and stop if the heap is still nearly full:
 
 ```stet
-fn should_give_up(stats: Stats, edit traces_seen: Int, max_words: Int) -> Bool {
+// Two rules for giving up on a heap before it refuses an object. Try both after making each one.
+
+import you/deferred { Stats }
+
+// Whether a new trace has left the heap nearly full. `traces_seen` starts at 0.
+pub fn should_give_up(stats: Stats, edit traces_seen: Int, max_words: Int) -> Bool {
   has_traced = stats.traces > traces_seen
   traces_seen = stats.traces
   has_traced and stats.used_words > max_words * 9 / 10
+}
+
+// Whether little was made during the last ten traces. `earlier` starts as the new heap's stats.
+pub fn traces_too_often(stats: Stats, edit earlier: Stats) -> Bool {
+  if stats.traces < earlier.traces + 10 { return false }
+  made_since = objects_made(stats) - objects_made(earlier)
+  earlier = stats
+  made_since < stats.objects / 10
+}
+
+fn objects_made(stats: Stats) -> Int {
+  stats.objects + stats.freed_by_batches + stats.freed_by_traces
 }
 ```
 
@@ -72,23 +93,7 @@ At 2,000,000 words, a program that leaked one pair for every 99 that it dropped 
 
 **That rule misses a heap of short gaps.** `used_words` doesn't show that the free words are in gaps too short for your objects. At 4,000,001 words, a table of a million pairs lost a random half. Making and dropping 100,000 objects of 31 fields that point at themselves then took 22 s and over 400 traces, against 0.06 s with no limit. The heap was 63% full, so the rule never fired.
 
-In the statistics, `merges` and `traces` then go up together, while `used_words` stays far below `capacity_words`. Each trace adds little to `freed_by_traces`: about 230 there, of 500,000 `objects`. So also check how much gets made between traces:
-
-```stet
-fn objects_made(stats: Stats) -> Int {
-  stats.objects + stats.freed_by_batches + stats.freed_by_traces
-}
-
-// `earlier` starts as the new heap's statistics.
-fn traces_too_often(stats: Stats, edit earlier: Stats) -> Bool {
-  if stats.traces < earlier.traces + 10 { return false }
-  made_since = objects_made(stats) - objects_made(earlier)
-  earlier = stats
-  made_since < stats.objects / 10
-}
-```
-
-That stopped the same program after 1 s. It counts the traces that you ask for too, and those for watches. The cure is more slack: with `max_words` a tenth higher, the loop took 0.4 s.
+In the statistics, `merges` and `traces` then go up together, while `used_words` stays far below `capacity_words`. Each trace adds little to `freed_by_traces`: about 230 there, of 500,000 `objects`. So also check how much gets made between traces, with `traces_too_often`. That stopped the same program after 1 s. It counts the traces that you ask for too, and those for watches. The cure is more slack: with `max_words` a tenth higher, the loop took 0.4 s.
 
 ## Weak references and notices
 Neither a weak reference nor a watch keeps its object alive, or adds to its count.

@@ -1,4 +1,4 @@
-// The tests that have to look inside a Heap. Those that only use its calls are in tests/.
+// The tests that need a Heap's private fields. The rest are in tests/, with a file for each topic.
 
 test "an object that drops to zero again and again is parked once" {
   var heap = Heap.new()

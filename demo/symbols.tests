@@ -1,11 +1,6 @@
 import system { FakeLog, FakeStdout }
 
-const readme: [u8] = embed "../README.md"
-const source: [u8] = embed "symbols.stet"
-
-test "README.md shows this program, and what it prints" {
-  expect readme.contains(source.replace("import deferred", "import you/deferred"))
-
+test "it prints what its comments say" {
   var stdout = FakeStdout.new()
   code = with Console = edit stdout, Log = FakeLog.new() { main() }
   expect code == 0 and stdout.out.utf8_lossy() == "apple\ntrue\n"

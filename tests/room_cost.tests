@@ -175,31 +175,3 @@ test "a record costs little to enlarge in a heap that was full, in any order" (
   freed = after.freed_by_batches - before.freed_by_batches
   expect (after.merges - before.merges - 16) * max_words <= 256 * freed
 }
-
-// Keeps every hundredth pair in a list and drops the rest in cycles, and then makes a wide object.
-// Returns whether there was room for that.
-fn has_room_after_cycles(initial_words: Int, collects: Bool) -> Bool {
-  max_words = 30_000
-  var heap = Heap.new(Options { initial_words, max_words })
-  heap.push(Value.nil())
-  for n in 0..max_words {
-    if n % 100 == 0 {
-      pair = heap.push_new(0, 2)
-      heap.set_field(pair, 0, heap.local(0))
-      heap.set_local(0, heap.pop())
-    } else {
-      make_dead_cycle(edit heap, 2)
-    }
-
-    if collects and n % (max_words / 10) == 0 { heap.collect() }
-  }
-
-  heap.push_new(0, 500) catch _ { return false }
-  true
-}
-
-test "starting small, or tracing early, leaves room that a heap that starts at its limit lacks" {
-  expect not has_room_after_cycles(initial_words: 30_000, collects: false)
-  expect has_room_after_cycles(initial_words: 200, collects: false)
-  expect has_room_after_cycles(initial_words: 30_000, collects: true)
-}

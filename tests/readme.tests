@@ -1,13 +1,18 @@
-// Tries README.md's advice on giving up on a heap that's nearly full, or whose gaps are too short.
+// Checks that README.md shows the programs in demo/ as they are, and tries its advice on limits.
 
 import random
-import ../deferred { Heap, Options, Stats, Value }
+import ../deferred { Heap, Options, Value }
+import ../demo/giving_up { should_give_up, traces_too_often }
 import ./helpers { make_dead_cycle }
 
-fn should_give_up(stats: Stats, edit traces_seen: Int, max_words: Int) -> Bool {
-  has_traced = stats.traces > traces_seen
-  traces_seen = stats.traces
-  has_traced and stats.used_words > max_words * 9 / 10
+const readme: [u8] = embed "../README.md"
+const pair_demo: [u8] = embed "../demo/pair.stet"
+const symbols_demo: [u8] = embed "../demo/symbols.stet"
+const giving_up_demo: [u8] = embed "../demo/giving_up.stet"
+
+test "README.md shows the code that's tested" {
+  source = each(pair_demo, symbols_demo, giving_up_demo)
+  expect readme.contains(source.replace("import deferred", "import you/deferred"))
 }
 
 // Makes dead cycles, and returns whether it gave up. It fails if an object is refused.
@@ -27,18 +32,6 @@ fn gives_up(leaks: Bool) -> Bool {
 test "the statistics show a leak before it's refused, and don't take dead cycles for one" {
   expect gives_up(leaks: true)
   expect not gives_up(leaks: false)
-}
-
-fn objects_made(stats: Stats) -> Int {
-  stats.objects + stats.freed_by_batches + stats.freed_by_traces
-}
-
-// `earlier` starts as the new heap's statistics.
-fn traces_too_often(stats: Stats, edit earlier: Stats) -> Bool {
-  if stats.traces < earlier.traces + 10 { return false }
-  made_since = objects_made(stats) - objects_made(earlier)
-  earlier = stats
-  made_since < stats.objects / 10
 }
 
 // Makes wide dead cycles beside a table of pairs that has lost a random half. Returns whether each
@@ -70,4 +63,32 @@ fn rules_in_short_gaps(spare_words: Int) -> (Bool, Bool) {
 test "only the second rule sees a heap of short gaps, and neither fires if there's slack" {
   expect rules_in_short_gaps(spare_words: 0) == (false, true)
   expect rules_in_short_gaps(spare_words: 4000) == (false, false)
+}
+
+// Keeps every hundredth pair in a list and drops the rest in cycles, and then makes a wide object.
+// Returns whether there was room for that.
+fn has_room_after_cycles(initial_words: Int, collects: Bool) -> Bool {
+  max_words = 30_000
+  var heap = Heap.new(Options { initial_words, max_words })
+  heap.push(Value.nil())
+  for n in 0..max_words {
+    if n % 100 == 0 {
+      pair = heap.push_new(0, 2)
+      heap.set_field(pair, 0, heap.local(0))
+      heap.set_local(0, heap.pop())
+    } else {
+      make_dead_cycle(edit heap, 2)
+    }
+
+    if collects and n % (max_words / 10) == 0 { heap.collect() }
+  }
+
+  heap.push_new(0, 500) catch _ { return false }
+  true
+}
+
+test "starting small, or tracing early, leaves room that a heap that starts at its limit lacks" {
+  expect not has_room_after_cycles(initial_words: 30_000, collects: false)
+  expect has_room_after_cycles(initial_words: 200, collects: false)
+  expect has_room_after_cycles(initial_words: 30_000, collects: true)
 }
