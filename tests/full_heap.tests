@@ -85,6 +85,17 @@ test "the heap doubles until it's at its limit" {
   expect heap.pack(0, 1) fails OutOfMemory { needed_words: 2, used_words: 100, max_words: 100 }
 }
 
+test "the capacity stays when the objects go" {
+  var heap = Heap.new(Options { initial_words: 10 })
+  heap.push(Value.nil())
+  for _ in 0..50 { heap.pack(0, 1) }
+  expect heap.stats().capacity_words == 160
+
+  heap.pop()
+  heap.collect()
+  expect heap.stats().used_words == 0 and heap.stats().capacity_words == 160
+}
+
 test "an object can be larger than the heap was" {
   var heap = Heap.new(Options { initial_words: each(0, 10) })
   expect heap.field_count(heap.push_new(0, 5000)) == 5000
@@ -94,6 +105,21 @@ test "an object that could never fit is refused without a trace" {
   var heap = Heap.new()
   expect heap.push_new(0, each(0xffff_ffff, 1 << 56)) fails OutOfMemory { .. }
   expect heap.stats().traces == 0
+}
+
+test "an object that's over the limit is refused without a batch, and one that's at it is made" {
+  var heap = Heap.new(Options { initial_words: 1000, max_words: 100 })
+  expect heap.stats().capacity_words == 100
+  heap.push_new(0, 99)
+  heap.pop()
+
+  refusal = OutOfMemory { needed_words: 101, used_words: 100, max_words: 100 }
+  expect heap.push_new(0, 100) fails refusal
+  expect "{refusal}" == "no room for an object of 101 words: 100 are in use, and max_words is 100"
+  expect heap.stats().batches == 0
+
+  heap.push_new(0, 99)
+  expect heap.stats().batches == 1 and heap.stats().traces == 0
 }
 
 test "a small heap under a deep stack grows, so that the stack is seldom scanned" {

@@ -10,6 +10,23 @@ fn panics(work: fn() fails OutOfMemory | TooManyWatches) -> Bool {
   false
 }
 
+// In these two, the numbers come from `each`, so that they're only known at run time.
+test "a local that isn't there can't be popped or read" {
+  sim.allow_panics(1)
+  (size, pops) = each((0, true), (1, false))
+  expect panics(() => {
+    var heap = Heap.new()
+    for _ in 0..size { heap.push(Value.nil()) }
+    _ = if pops { heap.pop() } else { heap.local(size) }
+  })
+}
+
+test "an integer has to fit in 63 bits" {
+  sim.allow_panics(1)
+  number = each(1 << 62, -(1 << 62) - 1)
+  expect panics(() => { _ = Value.of_int(number) })
+}
+
 test "a field that isn't there can't be read or written" {
   sim.allow_panics(2)
   expect panics(() => {

@@ -92,6 +92,42 @@ test "a batch that leaves a quarter of the places free is enough" {
   expect take_notices(edit heap) == List.filled_by(25, n => 100 - n)
 }
 
+// Watches and drops a new object under each number from `first` to `last`.
+fn churn(edit heap: Heap, first: Int, last: Int) {
+  for number in first..=last {
+    heap.watch(heap.push_new(0, 0), number)
+    heap.pop()
+  }
+}
+
+test "batches that free under a quarter of the places bring on a trace" {
+  var heap = limited_to(8)
+  for number in 1..=7 {
+    heap.watch(push_cycle(edit heap), number)
+    heap.pop()
+  }
+
+  churn(edit heap, 8, 11)
+  expect heap.stats().batches == 3 and heap.stats().traces == 0
+
+  churn(edit heap, 12, 12)
+  expect heap.stats().batches == 4 and heap.stats().traces == 1 and heap.stats().watched == 1
+  expect take_notices(edit heap) == [8, 9, 10, 11, 7, 6, 5, 4, 3, 2, 1]
+}
+
+test "a trace that's asked for clears those batches' points" {
+  var heap = limited_to(8)
+  for number in 1..=7 { heap.watch(push_cycle(edit heap), number) }
+  churn(edit heap, 8, 11)
+  heap.collect()
+  churn(edit heap, 12, 15)
+  expect heap.stats().traces == 1
+
+  churn(edit heap, 16, 16)
+  expect heap.stats().traces == 2 and heap.stats().batches == 7 and heap.stats().watched == 8
+  expect take_notices(edit heap) == [8, 9, 10, 11, 12, 13, 14, 15]
+}
+
 test "an object that has just been dropped lasts through its watch, with all that it reaches" {
   var heap = limited_to(1)
   needs_trace = each(false, true)

@@ -57,6 +57,19 @@ test "a dead cycle that's read from a weak reference and pushed is safe again" {
   expect heap.read_weak(weak).is_nil() and heap.stats().objects == 1
 }
 
+test "two weak references to one target are different objects, and both lose it" {
+  var heap = Heap.new()
+  target = heap.push_new(0, 0)
+  (first, second) = (push_weak(edit heap, target), push_weak(edit heap, target))
+  expect first != second and heap.count(target) == 0
+  expect heap.read_weak(first) == target and heap.read_weak(second) == target
+
+  heap.set_local(0, Value.nil())
+  heap.clear_table()
+  expect heap.read_weak(first).is_nil() and heap.read_weak(second).is_nil()
+  expect heap.stats().used_words == 2
+}
+
 test "a weak reference can be the target of another" {
   var heap = Heap.new()
   target = heap.push_new(0, 0)
