@@ -7,6 +7,8 @@
 
 pub module
 
+part watch_limit
+
 import ./counts { is_live, references }
 import ./graph { Graph, nils }
 import ./layout { Address, stuck_count }
@@ -73,18 +75,15 @@ TooManyWatches is Shown {
   fn text(self) -> Text { "no room for another watch: max_watched is {@max_watched}" }
 }
 
-// A batch that frees few places for watches scores a point for each local, and this many for each
-// place, since that's about how long the two take.
-const points_per_place = 16
-
-// A full trace is due at this many points for each local and each word that it would visit.
-const points_per_traced_word = 4
-
 // Each object that a batch frees pays for a merge to walk this many words.
 const merged_words_per_object = 64
 
 // Joining every free block can take about as long as this many merges.
 const max_unpaid_merges = 8
+
+// How much room a batch made, for an object or for a watch. A full trace follows if it's too
+// little.
+type Recovery = enough | too_little
 
 pub type Heap {
   options: Options,
@@ -96,8 +95,7 @@ pub type Heap {
   // How many objects have to be parked for the next allocation to run a batch.
   table_limit: Int,
 
-  // What batches that left under a quarter of `max_watched` free have scored since the last trace.
-  watch_points: Int = 0,
+  watch_points: WatchPoints = WatchPoints {},
 
   // The words that merges have walked since the last trace, and that no freed object has paid for.
   merge_debt: Int = 0,
@@ -421,7 +419,7 @@ pub fn Heap.count(self, object: Value) -> Size? {
 // the object has. A new watch that would go over `max_watched` frees dead objects first, and fails
 // if that leaves no room. It and `unwatch` panic if they're given anything but a live object.
 pub fn Heap.watch(edit self, object: Value, number: Int63) fails TooManyWatches {
-  claim before Objects.full_trace { last Heap.batch_makes_room_to_watch returned false }
+  claim before Objects.full_trace { last Heap.recover_places returned :too_little }
   claim before Objects.full_trace(objects, roots) { objects.frees_all_at_zero(roots) }
 
   spec roots = (old @locals).values() + [object]
@@ -461,51 +459,6 @@ pub fn Heap.watch(edit self, object: Value, number: Int63) fails TooManyWatches 
 
   @objects.space.track(address)
   @watches.add(address, number)
-}
-
-// Tries the cheaper remedy first: a batch, and then a full trace.
-fn Heap.make_room_to_watch(edit self, object: Value, limit: Size) fails TooManyWatches {
-  spec roots = (old @locals).values() + [object]
-  proved require @options.max_watched == limit and is_live(@graph().headers, object)
-  claim @locals.values() == (old @locals).values()
-    and @objects.space.budget >= old @objects.space.budget
-  claim is_left_from(@graph(), (old self).graph(), roots) and @forgets_freed(old self, Value.nil())
-  claim succeeds == (@watches.watched_count() < limit)
-  claim if fails TooManyWatches(refusal) {
-    refusal.max_watched == limit and @watches_only_reachable(old self, roots)
-  }
-
-  if limit == 0 { fail TooManyWatches { max_watched: limit } }
-
-  // The caller may have just dropped the object, so a local holds it meanwhile.
-  @push(object)
-  if not @batch_makes_room_to_watch(limit) {
-    proof routes.reachable_were_reachable(@graph(), (old self).graph(), roots)
-    @collect()
-  }
-
-  @pop()
-
-  if @watches.watched_count() >= limit { fail TooManyWatches { max_watched: limit } }
-}
-
-// Clears the table, and returns whether the watch can do without a full trace.
-fn Heap.batch_makes_room_to_watch(edit self, limit: Size) -> Bool {
-  proved require @options.max_watched == limit and limit > 0
-  claim Heap.clear_table returned _
-  claim if result { @watches.watched_count() < limit }
-  claim result or 4 * (limit - @watches.watched_count()) < limit
-  claim @objects.frees_all_at_zero(@locals.values())
-  claim @is_left_from(old self) and @forgets_freed(old self, Value.nil())
-
-  @clear_table()
-  free_places = limit - @watches.watched_count()
-  if 4 * free_places >= limit { return true }
-
-  // Only a trace can tell whether the other places are held by dead objects. In case they aren't,
-  // it waits until batches like this one have taken a few times as long as it will.
-  @watch_points += @locals.size + points_per_place * free_places
-  free_places > 0 and @watch_points < points_per_traced_word * (@locals.size + @objects.space.used)
 }
 
 // Cancels the object's watch, and returns whether it had one.
@@ -571,7 +524,8 @@ pub fn Heap.collect(edit self) {
   @freed_by_traces += @objects.full_trace(@locals.values())
   forget_freed(edit @objects.space, edit @weak, edit @watches, proof_only((old self).graph()))
   @traces += 1
-  (@watch_points, @merge_debt) = (0, 0)
+  @watch_points.record_trace()
+  @merge_debt = 0
   @schedule_batch()
 }
 
