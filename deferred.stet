@@ -7,11 +7,12 @@
 
 pub module
 
-part watch_limit
+part full_heap, watch_limit
 
 import ./counts { is_live, references }
 import ./graph { Graph, nils }
 import ./layout { Address, stuck_count }
+import ./merger { Merger }
 import ./objects { Objects }
 import ./routes { is_left_from, is_reachable, keeps_reachable }
 import ./space { Space, room_is_unused }
@@ -75,12 +76,6 @@ TooManyWatches is Shown {
   fn text(self) -> Text { "no room for another watch: max_watched is {@max_watched}" }
 }
 
-// Each object that a batch frees pays for a merge to walk this many words.
-const merged_words_per_object = 64
-
-// Joining every free block can take about as long as this many merges.
-const max_unpaid_merges = 8
-
 // How much room a batch made, for an object or for a watch. A full trace follows if it's too
 // little.
 type Recovery = enough | too_little
@@ -95,16 +90,14 @@ pub type Heap {
   // How many objects have to be parked for the next allocation to run a batch.
   table_limit: Int,
 
+  // What finding room has cost lately, for objects and for watches.
+  merger: Merger = Merger.new(),
   watch_points: WatchPoints = WatchPoints {},
-
-  // The words that merges have walked since the last trace, and that no freed object has paid for.
-  merge_debt: Int = 0,
 
   batches: Int = 0,
   freed_by_batches: Int = 0,
   traces: Int = 0,
   freed_by_traces: Int = 0,
-  merges: Int = 0,
 }
   // No field points at a freed object, and every count that isn't stuck is exact.
   claim @objects.is_valid()
@@ -206,6 +199,18 @@ spec fn Heap.watches_only_reachable(self, before: Heap, roots: [Value]) -> Bool 
   }
 }
 
+// The table has been cleared, and the object still fits no gap, or doesn't fit the budget. Or the
+// gaps that it fits, or what's left of the budget, are under a quarter of the budget and can grow.
+spec fn recovered_too_little(objects: Objects, locals: [Value], size: Int, max_words: Int) -> Bool {
+  (capacity, budget) = (objects.space.capacity, objects.space.budget)
+  room = objects.graph().room_for(size, capacity)
+  unspent = budget - objects.graph().sizes.sum()
+  objects.frees_all_at_zero(locals)
+    and (min(room, unspent) < size
+      or (capacity < max_words and room < budget / 4)
+      or (budget < max_words and unspent < budget / 4))
+}
+
 pub fn Heap.new(options: Options = Options {}) -> Heap {
   claim result.options == options and result.graph() == Graph.empty() and result.stack_size() == 0
   claim result.objects.space.budget == min(options.initial_words, options.max_words)
@@ -271,7 +276,7 @@ spec fn only_locals_differ(a: Heap, b: Heap) -> Bool {
 // to tell its kinds of object apart.
 pub inline fn Heap.push_new(edit self, tag: u8, field_count: Size) -> ignorable Value
     fails OutOfMemory {
-  claim before Objects.full_trace { last Heap.batch_makes_room returned false }
+  claim before Objects.full_trace { last Heap.recover_words returned :too_little }
   claim before Objects.full_trace(objects, roots) {
     recovered_too_little(objects, roots, field_count + 1, old @options.max_words)
   }
@@ -294,7 +299,7 @@ pub inline fn Heap.push_new(edit self, tag: u8, field_count: Size) -> ignorable 
 pub inline fn Heap.pack(edit self, tag: u8, field_count: Size) -> ignorable Value
     fails OutOfMemory {
   require field_count <= @stack_size()
-  claim before Objects.full_trace { last Heap.batch_makes_room returned false }
+  claim before Objects.full_trace { last Heap.recover_words returned :too_little }
   claim before Objects.full_trace(objects, roots) {
     recovered_too_little(objects, roots, field_count + 1, old @options.max_words)
   }
@@ -320,7 +325,7 @@ pub inline fn Heap.pack(edit self, tag: u8, field_count: Size) -> ignorable Valu
 // object.
 pub fn Heap.make_weak(edit self, tag: u8) -> ignorable Value fails OutOfMemory {
   require @stack_size() > 0
-  claim before Objects.full_trace { last Heap.batch_makes_room returned false }
+  claim before Objects.full_trace { last Heap.recover_words returned :too_little }
   claim before Objects.full_trace(objects, roots) {
     recovered_too_little(objects, roots, 1, old @options.max_words)
   }
@@ -495,7 +500,7 @@ pub fn Heap.stats(self) -> Stats {
     freed_by_batches: @freed_by_batches,
     traces: @traces,
     freed_by_traces: @freed_by_traces,
-    merges: @merges,
+    merges: @merger.merges,
     watched: @watches.watched_count(),
     notices: @watches.notice_count(),
   }
@@ -509,7 +514,7 @@ pub fn Heap.clear_table(edit self) {
 
   freed = @objects.clear_table(@locals.values())
   @freed_by_batches += freed
-  @merge_debt = max(@merge_debt - merged_words_per_object * freed, 0)
+  @merger.record_batch(freed)
   forget_freed(edit @objects.space, edit @weak, edit @watches, proof_only((old self).graph()))
   @batches += 1
   @schedule_batch()
@@ -524,8 +529,8 @@ pub fn Heap.collect(edit self) {
   @freed_by_traces += @objects.full_trace(@locals.values())
   forget_freed(edit @objects.space, edit @weak, edit @watches, proof_only((old self).graph()))
   @traces += 1
+  @merger.record_trace()
   @watch_points.record_trace()
-  @merge_debt = 0
   @schedule_batch()
 }
 
@@ -640,88 +645,4 @@ inline fn Heap.allocate(edit self, size: Int) -> Address fails OutOfMemory {
   }
 
   @allocate_when_full(size)
-}
-
-// Tries the cheapest remedy first: a batch, then a full trace, and then a larger heap.
-fn Heap.allocate_when_full(edit self, size: Int) -> Address fails OutOfMemory {
-  claim @is_left_from(old self) and @forgets_freed(old self, Value.nil())
-  claim if succeeds { @objects.space.is_unclaimed(result, size) }
-
-  if size > @options.max_words { fail @out_of_memory(size) }
-
-  // Each of these calls scans the stack, so a small heap under a deep stack would be slow.
-  @raise_budget(@locals.size)
-
-  if not @batch_makes_room(size) {
-    @collect()
-
-    // Half of the budget has to be free, and in gaps that the object fits, or the next trace would
-    // come too soon to pay for itself. Short gaps only add capacity, so dead cycles get no more.
-    (capacity, budget) = (@objects.space.capacity, @objects.space.budget)
-    (wanted, step) = (max(size, budget / 2), max(size, budget))
-    if not @objects.space.has_room(size, wanted) { @grow_to(capacity + step) }
-    if not @objects.space.can_afford(wanted) { @raise_budget(2 * step) }
-  }
-
-  @objects.space.allocate(size) else fail @out_of_memory(size)
-}
-
-// Clears the table, and returns whether that recovered enough to do without a full trace.
-fn Heap.batch_makes_room(edit self, size: Size) -> Bool {
-  claim Heap.clear_table returned _
-  claim result or recovered_too_little(@objects, @locals.values(), size, @options.max_words)
-  claim @is_left_from(old self) and @forgets_freed(old self, Value.nil())
-
-  @clear_table()
-  proof room_is_unused(@objects.space, size)
-  edit space = @objects.space
-
-  // A limit that can't grow settles for the one object, since the heap would otherwise trace over
-  // and over for as long as it was mostly live.
-  quarter = max(size, space.budget / 4)
-  if not space.can_afford(if space.budget < @options.max_words { quarter } else { size }) {
-    return false
-  }
-
-  wanted = if space.capacity < @options.max_words { quarter } else { size }
-  if space.capacity - space.used < wanted { return false }
-  if space.has_room(size, wanted) { return true }
-
-  // There are enough free words, but in pieces that are too small. A merge walks the whole heap,
-  // which is too much to pay each time if only a little of it is free. It also puts the short gaps
-  // back on their lists, where the next block to be freed can't find them. So if merges keep
-  // coming, all of the gaps are joined instead, and they stay that way.
-  space.join_small_blocks(joins_all: @merge_debt > max_unpaid_merges * space.words.size)
-  if space.has_room(size, wanted) { return true }
-
-  @merges += 1
-  @merge_debt += space.words.size
-  space.merge()
-  space.has_room(size, wanted)
-}
-
-// The table has been cleared, and the object still fits no gap, or doesn't fit the budget. Or the
-// gaps that it fits, or what's left of the budget, are under a quarter of the budget and can grow.
-spec fn recovered_too_little(objects: Objects, locals: [Value], size: Int, max_words: Int) -> Bool {
-  (capacity, budget) = (objects.space.capacity, objects.space.budget)
-  room = objects.graph().room_for(size, capacity)
-  unspent = budget - objects.graph().sizes.sum()
-  objects.frees_all_at_zero(locals)
-    and (min(room, unspent) < size
-      or (capacity < max_words and room < budget / 4)
-      or (budget < max_words and unspent < budget / 4))
-}
-
-fn Heap.grow_to(edit self, words: Size) {
-  capacity = min(words, @options.max_words)
-  if capacity > @objects.space.capacity { @objects.space.grow_to(capacity) }
-}
-
-fn Heap.raise_budget(edit self, words: Size) {
-  budget = min(words, @options.max_words)
-  if budget > @objects.space.budget { @objects.space.raise_budget(budget) }
-}
-
-fn Heap.out_of_memory(self, needed_words: Int) -> OutOfMemory {
-  OutOfMemory { needed_words, used_words: @objects.space.used, max_words: @options.max_words }
 }
