@@ -4,10 +4,13 @@
 // counting. A count of zero then doesn't mean that an object is dead, so the object is parked in a
 // table. A batch scans the stack once, and frees all the parked objects that it didn't see there.
 // Counts have three bits and stick at seven, and a full trace repairs them and frees dead cycles.
+//
+// This file has the public calls and their claims. Its parts make objects, and find room for an
+// object or a watch when there's none.
 
 pub module
 
-part full_heap, watch_limit
+part making, full_heap, watch_limit
 
 import ./counts { is_live, references }
 import ./graph { Graph, nils }
@@ -315,7 +318,7 @@ pub inline fn Heap.pack(edit self, tag: u8, field_count: Size) -> ignorable Valu
   claim if succeeds { @weak.get(result.address()) is none }
 
   first_slot = @locals.size - field_count
-  object = @make(tag, first_slot)
+  object = @make_packed(tag, first_slot)
   @locals.replace_from(first_slot, object)
   object
 }
@@ -552,97 +555,4 @@ fn forget_freed(
   freed = space.report_freed()
   weak.forget_all(freed)
   watches.notify(freed)
-}
-
-fn Heap.schedule_batch(edit self) {
-  @table_limit = @objects.parked_count() + max(@options.batch_size, @locals.size)
-}
-
-// Most objects take a block that the last batch freed. Only that case is inlined into the caller.
-// The other makes the whole object in a call, so that this one has no tests to repeat after it.
-inline fn Heap.make_empty(edit self, tag: u8, field_count: Size) -> Value fails OutOfMemory {
-  claim @keeps(old self)
-  claim @forgets_freed(old self, if succeeds { result } else { Value.nil() })
-  claim if succeeds { @weak.get(result.address()) is none }
-  claim if succeeds {
-    @has_made(old self, result, nils(field_count)) and result.tag() == tag
-  }
-
-  if @can_reuse(field_count + 1) {
-    address = @objects.space.reuse(field_count + 1)
-    return @objects.make_empty(address, tag, field_count)
-  }
-
-  @allocate_empty(tag, field_count)
-}
-
-// The same, for an object whose fields are the locals from `first_slot` up.
-inline fn Heap.make(edit self, tag: u8, first_slot: Size) -> Value fails OutOfMemory {
-  proved require first_slot <= @locals.size
-  claim @keeps(old self)
-  claim @forgets_freed(old self, if succeeds { result } else { Value.nil() })
-  claim if succeeds { @weak.get(result.address()) is none }
-  claim if succeeds {
-    @has_made(old self, result, @locals.values()[first_slot..]) and result.tag() == tag
-  }
-
-  size = @locals.size - first_slot + 1
-  if @can_reuse(size) {
-    address = @objects.space.reuse(size)
-    return @objects.make(address, tag, @locals.values()[first_slot..])
-  }
-
-  @allocate_packed(tag, first_slot)
-}
-
-// This leaves room in the table for an object that `finish_release` has yet to park.
-inline fn Heap.can_reuse(self, size: Int) -> Bool {
-  @objects.parked_count() + 1 < @table_limit and @objects.space.can_reuse(size)
-}
-
-fn Heap.allocate_empty(edit self, tag: u8, field_count: Size) -> Value fails OutOfMemory {
-  claim @keeps(old self)
-  claim @forgets_freed(old self, if succeeds { result } else { Value.nil() })
-  claim if succeeds { @weak.get(result.address()) is none }
-  claim if succeeds {
-    @has_made(old self, result, nils(field_count)) and result.tag() == tag
-  }
-
-  address = @allocate(field_count + 1)
-  @objects.make_empty(address, tag, field_count)
-}
-
-fn Heap.allocate_packed(edit self, tag: u8, first_slot: Size) -> Value fails OutOfMemory {
-  proved require first_slot <= @locals.size
-  claim @keeps(old self)
-  claim @forgets_freed(old self, if succeeds { result } else { Value.nil() })
-  claim if succeeds { @weak.get(result.address()) is none }
-  claim if succeeds {
-    @has_made(old self, result, @locals.values()[first_slot..]) and result.tag() == tag
-  }
-
-  address = @allocate(@locals.size - first_slot + 1)
-  @objects.make(address, tag, @locals.values()[first_slot..])
-}
-
-// Finds a block for a new object. Only this and `make_room_to_watch` free objects unasked.
-inline fn Heap.allocate(edit self, size: Int) -> Address fails OutOfMemory {
-  claim @is_left_from(old self) and @keeps(old self)
-  claim @forgets_freed(old self, Value.nil())
-  claim if succeeds { @objects.space.is_unclaimed(result, size) }
-
-  @objects.finish_release()
-  proof tracking.recounting_keeps_tracked(
-    @weak,
-    @watches,
-    @objects.space.tracked,
-    (old self).graph().headers,
-    @graph().headers,
-  )
-  if @objects.parked_count() >= @table_limit { @clear_table() }
-  if @objects.space.can_afford(size) and @objects.space.allocate(size) is some(address) {
-    return address
-  }
-
-  @allocate_when_full(size)
 }

@@ -76,7 +76,7 @@ pub inline fn Objects.make_empty(edit self, address: Address, tag: u8, field_cou
 }
 
 // Makes an object in a block from `space`, with these fields.
-pub inline fn Objects.make(edit self, address: Address, tag: u8, fields: [Value]) -> Value {
+pub inline fn Objects.make_packed(edit self, address: Address, tag: u8, fields: [Value]) -> Value {
   proved require @is_valid() and @space.is_unclaimed(address, fields.size + 1)
   proved require @space.unreported.size == 0
   claim @is_valid() and has_gained(@graph(), (old self).graph(), result, fields)
