@@ -133,17 +133,6 @@ pub spec fn may_hold(headers: [Parts], holder: Int, value: Value) -> Bool {
       or not is_counted(headers, value))
 }
 
-pub proof fn fields_may_be_held(
-  headers: [Parts],
-  fields: [List<Value>],
-  pending: [Value],
-  holder: Int,
-) {
-  require is_sound(headers, fields, pending), 0 <= holder < fields.size
-
-  claim every value in fields[holder] { may_hold(headers, holder, value) }
-}
-
 pub proof fn add_field(
   headers: [Parts],
   fields: [List<Value>],

@@ -30,12 +30,17 @@ pub type Int63 = Int where -(1 << 62) <= it < 1 << 62
 const header_kind_bits: u64 = 0b101
 const reference_kind: u64 = 0b010
 const header_kind: u64 = 0b100
-const holder_bit: u64 = 1 << 1
 const count_unit: u64 = 1 << 3
 const count_bits: u64 = 0b111 << 3
-const parked_bit: u64 = 1 << 6
 const marked_bit: u64 = 1 << 7
 const stamp_and_tag_bits: u64 = 0xffff_ff00
+
+// Set if any field may be part of another object's count. Most objects hold only integers, nils and
+// references to objects whose counts are stuck, and can be freed without reading their fields.
+const holder_bit: u64 = 1 << 1
+
+// Set while the object is in the table, which keeps it from being added twice.
+const parked_bit: u64 = 1 << 6
 
 // What a local or a field holds: nil, an integer or a reference to an object. Two references to
 // live objects are equal if they're to the same one.
@@ -245,26 +250,11 @@ pub fn Header.is_dead_leaf(self) -> Bool {
   (@bits & (count_bits | marked_bit | holder_bit)) == count_bits
 }
 
-// Whether the object is in the table, which keeps it from being added twice.
-pub fn Header.is_parked(self) -> Bool {
-  claim result == @parts().is_parked
-
-  (@bits & parked_bit) != 0
-}
-
 // Whether the batch or the trace that's under way has reached the object.
 pub fn Header.is_marked(self) -> Bool {
   claim result == @parts().is_marked
 
   (@bits & marked_bit) != 0
-}
-
-// Whether any field may be part of another object's count. Most objects hold only integers, nils
-// and references to objects whose counts are stuck, and can be freed without reading their fields.
-pub fn Header.is_holder(self) -> Bool {
-  claim result == @parts().is_holder
-
-  (@bits & holder_bit) != 0
 }
 
 // Whether this word is a header with the reference's stamp and tag.

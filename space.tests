@@ -1,7 +1,7 @@
 // Allocates a block, and writes a header there as the heap would.
-fn Space.place(edit self, size: Size, tag: u8 = 0) -> Address? {
+fn Space.place(edit self, size: Size) -> Address? {
   address = try @allocate(size)
-  @add_object(address, size, Header.new(tag, size - 1, 0))
+  @add_object(address, size, Header.new(0, size - 1, 0))
   address
 }
 
