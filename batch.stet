@@ -4,15 +4,13 @@ part proofs/batch
 
 import ./counts { is_sound, table_is_exact }
 import ./graph { Graph, address_count, no_header }
-import ./layout { Address, FieldCount, Parts, Value, max_words, stuck_count }
+import ./layout { Address, FieldCount, Parts, Value, no_address, stuck_count }
 import ./space { Space }
 
 // Dead objects that are waiting to be freed. They're linked through the low halves of their
 // headers, so a long chain of objects needs neither recursion nor memory of its own.
-type DeadList { first: Address = end_of_list, addresses: ProofOnly<List<Address>> = proof_only([]) }
+type DeadList { first: Address = no_address, addresses: ProofOnly<List<Address>> = proof_only([]) }
   claim @first == top_of(@addresses)
-
-const end_of_list = max_words
 
 inline fn DeadList.push(edit self, edit space: Space, address: Address, field_count: FieldCount) {
   proved require space.graph.sizes[address] > 0
@@ -38,7 +36,7 @@ inline fn DeadList.pop(
   }
 
   proof if @addresses.size > 0 { pop_dead(space.graph, @addresses, progress) }
-  if @first == end_of_list { return none }
+  if @first == no_address { return none }
   note = space.note(@first)
   @addresses = proof_only(@addresses[..@addresses.size - 1])
   (replace(edit @first, next_in(note)), field_count_in(note))

@@ -28,7 +28,7 @@ pub type Value = layout.Value
 pub type Int63 = layout.Int63
 
 // An amount of memory, in words of 8 bytes. An object takes one, and one more for each field.
-pub type Words = Int where 0 <= it <= layout.max_words
+pub type Words = Int where 0 <= it <= layout.max_capacity
 
 pub type BatchSize = Size where it >= 1
 
@@ -37,7 +37,7 @@ pub data Options {
   // room. The stack, the table and the index of free blocks are kept outside it, and so are the
   // watches, the notices and the index of weak references.
   initial_words: Words = 1 << 16,
-  max_words: Words = layout.max_words,
+  max_words: Words = layout.max_capacity,
 
   // How many objects are parked between one batch and the next. If the last batch saw more locals
   // than this, it's that many instead, so that a deep stack isn't scanned too often.

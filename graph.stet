@@ -1,7 +1,7 @@
 // The heap as its claims see it: an object at each of some addresses, with a header and a list of
 // fields. None of this exists at run time. Space proves that the real words agree with it.
 
-import ./layout { Address, Parts, Value, max_words, stuck_count }
+import ./layout { Address, Parts, Value, max_capacity, stuck_count }
 
 // Each list has an item for every address.
 pub spec data Graph {
@@ -17,7 +17,7 @@ pub spec data Graph {
     and fields.size == address_count
     and notes.size == address_count
 
-pub const address_count = max_words + 1
+pub const address_count = max_capacity + 1
 
 pub spec fn no_header() -> Parts {
   Parts { ..Parts.new(0, 0), is_valid: false, is_parked: false }
@@ -82,10 +82,10 @@ pub spec fn Graph.without(self, address: Int) -> Graph {
 pub spec fn Graph.is_consistent(self) -> Bool {
   every a in 0..address_count {
     header = @headers[a]
-    0 <= @sizes[a] <= max_words - a
+    0 <= @sizes[a] <= max_capacity - a
       and @fields[a].size <= max(@sizes[a] - 1, 0)
       and (header == no_header() or (header.is_valid and @sizes[a] == header.field_count + 1))
-      and 0 <= header.field_count <= max_words
+      and 0 <= header.field_count <= max_capacity
       and 0 <= header.count <= stuck_count
   }
 }

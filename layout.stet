@@ -16,14 +16,17 @@
 // A count is stored as the room that's left below seven, so that testing for zero tells if it's
 // stuck.
 
-// An address has 32 bits, and the last one is kept to mean "no address".
-pub const max_words = 0xffff_ffff
+// The most words that any heap can have. An address has 32 bits, and the last one isn't used.
+pub const max_capacity = 0xffff_ffff
+
+// This ends a list of free blocks or of dead objects. It's past the last word of any heap.
+pub const no_address: Address = max_capacity
 
 // A count has three bits. Once it gets here it has lost track, and stays until a full trace.
 pub const stuck_count = 7
 
-pub type Address = Int where 0 <= it <= max_words
-pub type FieldCount = Int where 0 <= it <= max_words
+pub type Address = Int where 0 <= it <= max_capacity
+pub type FieldCount = Int where 0 <= it <= max_capacity
 pub type Count = Int where 0 <= it <= stuck_count
 pub type Int63 = Int where -(1 << 62) <= it < 1 << 62
 
@@ -150,7 +153,7 @@ pub spec data Parts {
 pub spec fn Header.parts(self) -> Parts {
   opaque
 
-  claim 0 <= result.count <= 7 and 0 <= result.field_count <= max_words
+  claim 0 <= result.count <= 7 and 0 <= result.field_count <= max_capacity
 
   Parts {
     is_valid: (@bits & 0b101) == 0b100,

@@ -14,10 +14,10 @@ test "a count sticks at seven" {
 }
 
 test "a reference has its object's tag, and matches no other stamp" (tag: u8, stamp: u16) {
-  reference = Value.reference(max_words, tag, stamp)
+  reference = Value.reference(max_capacity, tag, stamp)
   expect reference.tag() == tag
-  expect Header.new(tag, max_words, stamp).incremented().unparked().marked().matches(reference)
-  expect not Header.new(tag, max_words, stamp +% 1).matches(reference)
+  expect Header.new(tag, max_capacity, stamp).incremented().unparked().marked().matches(reference)
+  expect not Header.new(tag, max_capacity, stamp +% 1).matches(reference)
 }
 
 test "each kind of value can be printed" {

@@ -12,7 +12,7 @@ import sorted { Entry, SortedMap }
 import ./graph {
   Graph, address_count, end_before, for_each_address, nils, no_header, room_before, usable,
 }
-import ./layout { Address, Header, Value, max_words }
+import ./layout { Address, Header, Value, no_address }
 
 // A freed object of up to this many words goes on a list of blocks of just its size.
 const max_small_size = 32
@@ -30,7 +30,7 @@ const sweep_lookahead = 512
 const min_skipped_size = 128
 
 // A link is the word that a free block starts with, and has the next one's address in its top half.
-const end_of_list: u64 = u64(max_words) << 32
+const end_of_list: u64 = u64(no_address) << 32
 
 // A sorted block starts and ends with its size in the top half of a word, and this in the bottom.
 const size_mark: u32 = 0b1000

@@ -30,7 +30,7 @@ spec fn are_noted(graph: Graph, dead: [Address]) -> Bool {
 }
 
 spec fn top_of(dead: [Address]) -> Address {
-  if dead.size == 0 { end_of_list } else { dead[dead.size - 1] }
+  if dead.size == 0 { no_address } else { dead[dead.size - 1] }
 }
 
 spec fn lost_only_unmarked(graph: Graph, start: Graph) -> Bool {
@@ -114,7 +114,7 @@ proof fn pop_dead(graph: Graph, dead: [Address], progress: Progress) {
   spec address = top_of(dead)
   spec rest = dead[..dead.size - 1]
 
-  claim address != end_of_list and graph.sizes[address] > 0 and not graph.headers[address].is_valid
+  claim address != no_address and graph.sizes[address] > 0 and not graph.headers[address].is_valid
   claim field_count_in(graph.notes[address]) == graph.sizes[address] - 1
   claim next_in(graph.notes[address]) == top_of(rest)
   claim is_releasing(graph, address, 0, rest, progress)

@@ -54,7 +54,7 @@ spec fn has_fields(words: [u64], fields: [List<Value>]) -> Bool {
 spec fn link_to(list: [Address], count: Int) -> u64 {
   require 0 <= count <= list.size
 
-  link(if count == 0 { max_words } else { list[count - 1] })
+  link(if count == 0 { no_address } else { list[count - 1] })
 }
 
 spec fn link(address: Address) -> u64 {
