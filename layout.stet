@@ -11,7 +11,8 @@
 //
 // Only a header ends in 1x0, and freeing an object overwrites its header. So any word can be asked
 // whether an object starts there, which is how a sweep finds objects and a stale reference is
-// caught.
+// caught. The exception is partway through a batch, when a dead object may have a note in place of
+// its header (batch.stet).
 //
 // A count is stored as the room that's left below seven, so that testing for zero tells if it's
 // stuck.
@@ -33,6 +34,7 @@ pub type Int63 = Int where -(1 << 62) <= it < 1 << 62
 const header_kind_bits: u64 = 0b101
 const reference_kind: u64 = 0b010
 const header_kind: u64 = 0b100
+const free_size_kind: u32 = 0b1000
 const count_unit: u64 = 1 << 3
 const count_bits: u64 = 0b111 << 3
 const marked_bit: u64 = 1 << 7
@@ -318,4 +320,21 @@ pub fn Header.reached(self) -> Header {
   claim result.parts() == Parts { ..@parts(), count: 0, is_marked: true, is_parked: false }
 
   Header { bits: (@bits & ~parked_bit) | count_bits | marked_bit }
+}
+
+// The word that a small free block starts with, which leads to the next block on its list.
+pub fn free_link(next: Address) -> u64 { u64(next) << 32 }
+
+pub fn linked_address(link: u64) -> Address { Int(link >> 32) }
+
+// The word that any other free block starts and ends with.
+pub fn free_size(size: Address) -> u64 {
+  claim not Header { bits: result }.parts().is_valid
+
+  (u64(size) << 32) | free_size_kind
+}
+
+// The size that `free_size` put in this word, or zero if it's any other kind.
+pub fn recorded_size(word: u64) -> Address {
+  if u32.wrap(word) == free_size_kind { Int(word >> 32) } else { 0 }
 }

@@ -12,12 +12,15 @@ import sorted { Entry, SortedMap }
 import ./graph {
   Graph, address_count, end_before, for_each_address, nils, no_header, room_before, usable,
 }
-import ./layout { Address, Header, Value, no_address }
+import ./layout {
+  Address, Header, Value, free_link, free_size, linked_address, no_address, recorded_size,
+}
 
 // A freed object of up to this many words goes on a list of blocks of just its size.
 const max_small_size = 32
 
-// A list that has more than one block for this many words of the heap is left to a sweep.
+// Unless it's told to join them all, `join_small_blocks` takes one block from the front of each
+// list for this many words of the heap. That keeps it cheaper than a merge.
 const words_per_joined_block = 256
 
 // Fresh memory is taken this many words at a time, so capacity that's never needed costs nothing.
@@ -29,11 +32,7 @@ const sweep_lookahead = 512
 // A free block that's shorter than this is quicker for a sweep to read through than to look up.
 const min_skipped_size = 128
 
-// A link is the word that a free block starts with, and has the next one's address in its top half.
-const end_of_list: u64 = u64(no_address) << 32
-
-// A sorted block starts and ends with its size in the top half of a word, and this in the bottom.
-const size_mark: u32 = 0b1000
+const end_of_list: u64 = free_link(no_address)
 
 pub type BlockSize = Int where it >= 1
 
@@ -399,11 +398,11 @@ pub fn Space.sweep(edit self, frees_unmarked: Bool) -> Int {
 
     header = @header(address)
     if not header.is_valid() {
-      noted = size_noted_in(header.bits)
-      if noted >= min_skipped_size and known_free.has(block_key(noted, address)) {
-        proof skip_gap(known_free, (old @graph).sizes, @words.size, address, noted)
-        proof skip_free_words(@graph.sizes, address, address + noted)
-        address += noted
+      recorded = recorded_size(header.bits)
+      if recorded >= min_skipped_size and known_free.has(block_key(recorded, address)) {
+        proof skip_gap(known_free, (old @graph).sizes, @words.size, address, recorded)
+        proof skip_free_words(@graph.sizes, address, address + recorded)
+        address += recorded
         continue
       }
 
@@ -526,9 +525,9 @@ fn Space.join_block(edit self, address: Address, size: Size) {
   if @run_start == @run_end { (@run_start, @run_end) = (0, 0) }
 
   var start = address, end = address + size
-  before = @size_noted_at(start - 1)
+  before = @size_recorded_at(start - 1)
   if before <= start and @take_sorted_block(start - before, before) { start -= before }
-  after = @size_noted_at(end)
+  after = @size_recorded_at(end)
   if @take_sorted_block(end, after) { end += after }
 
   if end == @words.size { @words.truncate(start) } else { @add_sorted_block(start, end - start) }
@@ -536,18 +535,8 @@ fn Space.join_block(edit self, address: Address, size: Size) {
 
 // The size of the sorted block that starts or ends with this word, or zero. A free word may be left
 // from an earlier block, so only its key can tell whether there's such a block now.
-fn Space.size_noted_at(self, address: Int) -> Address {
-  if @words.get(address) is some(word) { size_noted_in(word) } else { 0 }
-}
-
-fn size_note(size: Address) -> u64 {
-  claim not Header { bits: result }.parts().is_valid
-
-  (u64(size) << 32) | size_mark
-}
-
-fn size_noted_in(word: u64) -> Address {
-  if u32.wrap(word) == size_mark { Int(word >> 32) } else { 0 }
+fn Space.size_recorded_at(self, address: Int) -> Address {
+  if @words.get(address) is some(word) { recorded_size(word) } else { 0 }
 }
 
 // Returns whether there was a sorted block with this address and size. If so, it's the caller's.
@@ -583,7 +572,7 @@ inline fn Space.add_block(edit self, address: Address, size: Size) {
     }
 
     @words[address] = @small_blocks[size]
-    @small_blocks[size] = u64(address) << 32
+    @small_blocks[size] = free_link(address)
     @blocks = proof_only(@blocks.with_item_at(address, size))
     @lists = proof_only(@lists.with_item_at(size, @lists[size] + [address]))
   } else {
@@ -600,8 +589,8 @@ fn Space.add_sorted_block(edit self, address: Address, size: Size) {
       == sorted_room((old @sorted_blocks).entries(), wanted) + usable(size, wanted)
   }
 
-  @words[address] = size_note(size)
-  @words[address + size - 1] = size_note(size)
+  @words[address] = free_size(size)
+  @words[address + size - 1] = free_size(size)
   _ = @sorted_blocks.put(block_key(size, address), ())
   @blocks = proof_only(@blocks.with_item_at(address, size))
 }
@@ -616,5 +605,3 @@ fn block_key(size: Address, address: Address) -> u64 {
 fn size_in(key: u64) -> Size { Int(key >> 32) }
 
 fn address_in(key: u64) -> Address { Int(key & 0xffff_ffff) }
-
-fn linked_address(link: u64) -> Address { Int(link >> 32) }

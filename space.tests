@@ -48,7 +48,7 @@ test "a sweep doesn't take what's left of a long free block for the whole of it"
   space.free(300, 40)
 
   // Word 299 still has the first block's size.
-  expect space.place(290) == 0 and space.size_noted_at(299) == 300
+  expect space.place(290) == 0 and space.size_recorded_at(299) == 300
   expect space.sweep(frees_unmarked: true) == 2 and space.used == 0
 }
 
