@@ -354,59 +354,29 @@ pub fn Space.has_room(self, size: Address, total: Size) -> Bool {
 }
 
 // Unmarks every object. If `frees_unmarked`, it frees those that had no mark, and returns how many
-// went. All the free words between two objects become one block. A long sorted block is passed in
-// one step, so only the first sweep pays for the length of a stretch that has been freed.
+// went. All the free words between two objects become one block.
 pub fn Space.sweep(edit self, frees_unmarked: Bool) -> Int {
   proved require @graph.has_no_notes()
   claim every a in 0..address_count { @graph.is_swept_at(old @graph, a, frees_unmarked) }
   claim @graph.notes == (old @graph).notes
   claim if not frees_unmarked { @lists_every_gap() and @unreported == old @unreported }
 
-  @end_run()
-  proof sorted_blocks_are_gaps(@sorted_blocks, @graph.sizes, @blocks, @words.size)
-  known_free = replace(edit @sorted_blocks, SortedMap.new())
-  @small_blocks.fill(end_of_list)
-  @blocks = proof_only(@graph.sizes)
-  @lists = proof_only(no_lists())
-
+  known_free = @unlist_free_blocks()
   var address = 0, gap_start = 0, freed = 0
   while address < @words.size {
     invariant 0 <= gap_start <= address <= @words.size and @run_start == 0 and @run_end == 0
-    invariant if not frees_unmarked {
-      @graph.sizes == (old @graph).sizes
-        and @unreported == old @unreported
-        and @lists_gaps_before(address)
-        and gap_start == end_before(@graph.sizes, address)
-    }
-
-    invariant every a in 0..address_count {
-      if a < address { @graph.is_swept_at(old @graph, a, frees_unmarked) }
-    }
-
-    invariant every a in 0..address_count {
-      if a >= address {
-        @graph.sizes[a] == (old @graph).sizes[a]
-          and @graph.headers[a] == (old @graph).headers[a]
-          and @graph.fields[a] == (old @graph).fields[a]
-          and @blocks[a] == @graph.sizes[a]
-      }
-    }
-
-    invariant every a in 0..address_count {
-      a >= address or @blocks[a] == 0 or a + @blocks[a] <= gap_start
-    }
+    invariant @is_swept_to(old @graph, address, gap_start, frees_unmarked)
+    invariant if not frees_unmarked { @is_merged_to(old self, address, gap_start) }
 
     header = @header(address)
     if not header.is_valid() {
-      recorded = recorded_size(header.bits)
-      if recorded >= min_skipped_size and known_free.has(block_key(recorded, address)) {
-        proof skip_gap(known_free, (old @graph).sizes, @words.size, address, recorded)
-        proof skip_free_words(@graph.sizes, address, address + recorded)
-        address += recorded
-        continue
+      spec start = address
+      skip_free(edit address, header.bits, known_free)
+      proof if address > start + 1 {
+        skip_gap(known_free, (old @graph).sizes, @words.size, start, address - start)
       }
 
-      address += 1
+      proof skip_free_words(@graph.sizes, start, address)
       continue
     }
 
@@ -426,16 +396,34 @@ pub fn Space.sweep(edit self, frees_unmarked: Bool) -> Int {
   }
 
   proof nothing_past_the_end(@graph, @blocks, @words.size)
-
-  prove every size: Size {
-    room_before(@graph.sizes, size, @capacity) == room_before(@graph.sizes, size, address)
-      and end_before(@graph.sizes, @capacity) == end_before(@graph.sizes, address)
-  } by {
-    skip_words(@graph.sizes, size, address, @capacity)
-  }
-
+  proof skip_free_words(@graph.sizes, address, @capacity)
   @words.truncate(gap_start)
   freed
+}
+
+// Forgets the run and all of the free blocks, for a sweep to find again, and returns the sorted
+// ones.
+inline fn Space.unlist_free_blocks(edit self) -> SortedMap<u64, ()> {
+  claim are_gaps(result, @graph.sizes, @words.size)
+
+  @end_run()
+  proof sorted_blocks_are_gaps(@sorted_blocks, @graph.sizes, @blocks, @words.size)
+  @small_blocks.fill(end_of_list)
+  @blocks = proof_only(@graph.sizes)
+  @lists = proof_only(no_lists())
+  replace(edit @sorted_blocks, SortedMap.new())
+}
+
+// Steps past a free word. If it starts a long block that's known to be free, this passes the whole
+// block, so that only the first sweep pays for the length of a stretch that has been freed.
+inline fn skip_free(edit address: Int, word: u64, known_free: SortedMap<u64, ()>) {
+  size = recorded_size(word)
+  if size >= min_skipped_size and known_free.has(block_key(size, address)) {
+    address += size
+    return
+  }
+
+  address += 1
 }
 
 // Joins the run and the blocks at the front of each small list to their neighbors. That does most

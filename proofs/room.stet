@@ -15,10 +15,15 @@ pub spec fn Space.lists_every_gap(self) -> Bool {
   every size: Size { @listed_room(size) == @graph.room_for(size, @capacity) }
 }
 
-spec fn Space.lists_gaps_before(self, address: Address) -> Bool {
-  every size: Size {
-    @room_in_blocks(size) == room_before(@graph.sizes, size, address)
-  }
+// Partway through a merge, nothing has been freed, and each gap in front of an object that starts
+// before `address` is listed. The last of those objects ends at `gap_start`.
+spec fn Space.is_merged_to(self, before: Space, address: Address, gap_start: Int) -> Bool {
+  @graph.sizes == before.graph.sizes
+    and @unreported == before.unreported
+    and gap_start == end_before(@graph.sizes, address)
+    and every size: Size {
+      @room_in_blocks(size) == room_before(@graph.sizes, size, address)
+    }
 }
 
 spec fn sorted_room(entries: [Entry<u64, ()>], size: Size) -> Int {
@@ -47,23 +52,16 @@ proof fn small_room_grows(lists: [List<Address>], block_size: Size, address: Add
 }
 
 // Going past words at which no object starts adds no gap.
-proof fn skip_words(sizes: [Int], size: Int, from: Int, to: Int) {
-  require 0 <= from <= to <= sizes.size, size >= 0, every a in from..to { sizes[a] == 0 }
-  decreases to - from
-
-  claim end_before(sizes, to) == end_before(sizes, from)
-  claim room_before(sizes, size, to) == room_before(sizes, size, from)
-
-  if from < to { skip_words(sizes, size, from, to - 1) }
-}
-
 proof fn skip_free_words(sizes: [Int], from: Int, to: Int) {
   require 0 <= from <= to <= sizes.size, every a in from..to { sizes[a] == 0 }
+  decreases to - from
 
   claim end_before(sizes, to) == end_before(sizes, from)
   claim every size: Size {
     room_before(sizes, size, to) == room_before(sizes, size, from)
   }
+
+  if from < to { skip_free_words(sizes, from, to - 1) }
 }
 
 proof fn skip_object(sizes: [Int], blocks: [Int], end: Int, address: Int) {

@@ -132,6 +132,31 @@ spec fn no_lists() -> List<List<Address>> {
   range_list(0, max_small_size + 1).map(_ => List<Address>())
 }
 
+// Partway through a sweep, what's before `address` is done and the rest is as it was. No block has
+// any of the words from `gap_start` up to there.
+spec fn Space.is_swept_to(
+  self,
+  before: Graph,
+  address: Int,
+  gap_start: Int,
+  frees_unmarked: Bool,
+) -> Bool {
+  (every a in 0..address_count {
+    if a < address { @graph.is_swept_at(before, a, frees_unmarked) }
+  })
+    and (every a in 0..address_count {
+      if a >= address {
+        @graph.sizes[a] == before.sizes[a]
+          and @graph.headers[a] == before.headers[a]
+          and @graph.fields[a] == before.fields[a]
+          and @blocks[a] == @graph.sizes[a]
+      }
+    })
+    and every a in 0..address_count {
+      a >= address or @blocks[a] == 0 or a + @blocks[a] <= gap_start
+    }
+}
+
 proof fn nothing_past_the_end(graph: Graph, blocks: [Int], end: Int) {
   require graph.is_consistent(), objects_are_blocks(graph.sizes, blocks), are_apart(blocks, end)
 
