@@ -20,7 +20,7 @@ import ./layout {
 const max_small_size = 32
 
 // Unless it's told to join them all, `join_small_blocks` takes one block from the front of each
-// list for this many words of the heap. That keeps it cheaper than a merge.
+// list for this many words of the heap. The rest of a long list waits for a merge.
 const words_per_joined_block = 256
 
 // Fresh memory is taken this many words at a time, so capacity that's never needed costs nothing.
@@ -415,7 +415,8 @@ inline fn Space.unlist_free_blocks(edit self) -> SortedMap<u64, ()> {
 }
 
 // Steps past a free word. If it starts a long block that's known to be free, this passes the whole
-// block, so that only the first sweep pays for the length of a stretch that has been freed.
+// block, so that only the first sweep pays for the length of a stretch that has been freed. It
+// edits the address because returning the step made the sweep's loop slower.
 inline fn skip_free(edit address: Int, word: u64, known_free: SortedMap<u64, ()>) {
   size = recorded_size(word)
   if size >= min_skipped_size and known_free.has(block_key(size, address)) {

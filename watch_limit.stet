@@ -44,12 +44,12 @@ fn Heap.recover_places(edit self, limit: Size) -> Recovery {
   @clear_table()
   free_places = limit - @watches.watched_count()
   if 4 * free_places >= limit { return :enough }
+  if free_places < 1 { return :too_little }
 
   // Only a trace can tell whether the other places are held by dead objects. In case they aren't,
   // it waits until batches like this one have taken a few times as long as it will.
   @watch_points.score_batch(@locals.size, free_places)
-  can_wait = free_places > 0 and not @watch_points.is_trace_due(@locals.size, @objects.space.used)
-  if can_wait { :enough } else { :too_little }
+  if @watch_points.is_trace_due(@locals.size, @objects.space.used) { :too_little } else { :enough }
 }
 
 // What batches that left under a quarter of the places free have scored since the last trace.
@@ -62,7 +62,7 @@ const points_per_place = 16
 // A full trace is due at this many points for each local and each word that it would visit.
 const points_per_traced_word = 4
 
-fn WatchPoints.score_batch(edit self, local_count: Size, free_places: Int) {
+fn WatchPoints.score_batch(edit self, local_count: Size, free_places: Size) {
   @total += local_count + points_per_place * free_places
 }
 
