@@ -1,9 +1,10 @@
 # deferred
-A reference-counted heap for an interpreter, which doesn't count local variables.
+This package is a reference-counted heap for an interpreter. It holds the objects of the program that you're running, and frees them once they're no longer used.
 
-Only references in objects' fields are counted, so pushing and popping a local is just a store. An object whose count is zero is *parked* in a table. Now and then a *batch* scans the stack, and frees the parked objects that aren't on it. Counts have three bits and stick at seven. A *full trace* repairs them and frees dead cycles.
+It counts only the references in objects' fields, so pushing and popping a local variable is just a store. An object whose count is zero is *parked* in a table. Now and then a *batch* scans the stack, and frees the parked objects that aren't on it. Counts have three bits and stick at seven. An occasional *full trace* repairs them and frees dead cycles.
 
-Add it with `stet add DIR you/deferred`, where DIR is this folder.
+## Getting started
+In your own project, run `stet add DIR you/deferred`, where DIR is this folder. Put this in src/main.stet, and `stet run` prints `42` and then `false`. To try it without a project, run `stet run demo/pair.stet` here.
 
 ```stet
 import you/deferred { Heap, Value }
@@ -27,12 +28,12 @@ fn main() {
 }
 ```
 
-demo/main.stet is a small stack machine to start from.
+For a larger example to start from, demo/main.stet is a small stack machine.
 
 ## Keep your objects on the heap's stack
-The heap can't see Stet's own variables. **A reference is good for as long as the heap's stack can reach its object.** After that it lasts until the next `push_new`, `pack`, `make_weak`, `watch`, `clear_table` or `collect`, which are the only calls that free anything. A `watch` only does so in a heap that's at its `max_watched`. Keep globals in an object at the bottom of the stack.
+A *local* is a slot on the heap's own stack, since the heap can't see Stet's variables. **A reference is good for as long as that stack can reach its object.** After that it lasts until the next `push_new`, `pack`, `make_weak`, `watch`, `clear_table` or `collect`, which are the only calls that free anything. A `watch` only does so in a heap that's at its `max_watched`. Keep globals in an object at the bottom of the stack.
 
-Using a freed object panics. That's a check for bugs, and it can miss one if the address has gone to an object with the same tag that was made a multiple of 65,536 objects later. Nothing ties a reference to its heap, so don't give it to another.
+Using a freed object panics. That's a check for bugs, and it can miss one. Each object gets a 16-bit *stamp* when it's made, so the check is fooled if the address has gone to an object with the same tag that was made a multiple of 65,536 objects later. Nothing ties a reference to its heap, so don't give it to another.
 
 ## Calls
 A `Value` is nil, a 63-bit integer or a reference. Make one with `Value.nil()` or `Value.of_int(n)`, and read it with `is_nil()`, `int()`, `is_object()` and `tag()`. A tag is a byte that you choose, to tell your kinds of object apart.
@@ -52,48 +53,16 @@ A `Value` is nil, a 63-bit integer or a reference. Make one with `Value.nil()` o
 | `collect()` | Runs a full trace now |
 | `has(value)`, `count(object)`, `stats()` | Show what the heap is doing. A stuck count is none |
 
-`Heap.new` takes `Options { initial_words, max_words, batch_size, max_watched }`. A word is 8 bytes, and an object takes one more than it has fields. The heap starts at 65,536 words, and can grow to 2^32 - 1 (32 GiB) unless you set `max_words` lower. The stack, the table, the watches, the notices and the indexes of free blocks and weak references are outside that limit.
+`Heap.new` takes options, as in `Heap.new(Options { max_words: 1_000_000 })`. A word is 8 bytes, and an object takes one more than it has fields.
 
-The heap has a *budget*, which is how many words its objects may take before it looks for dead ones. When a new object is over that, or finds no room, the heap runs a batch. If less than a quarter of the budget is then free, in gaps that the object fits, it runs a full trace. If the trace leaves less than half of the budget free, the budget doubles. If the gaps that the object fits come to less than that half, the capacity grows by one budget, or by the object's size if that's more. So the two are equal unless short gaps have made the heap grow.
+| Option | Default | What it sets |
+|-|-|-|
+| `initial_words` | 65,536 | The heap's first size, unless `max_words` is less |
+| `max_words` | 2^32 - 1 (32 GiB) | How far the heap may grow |
+| `batch_size` | 1,024 | How many objects are parked between one batch and the next |
+| `max_watched` | No limit | How many objects may be watched at once |
 
-Neither grows past `max_words`. One that's there only needs room for the one object, and if a trace doesn't find that, `push_new`, `pack` and `make_weak` fail with `OutOfMemory`.
-
-**Leave some slack under `max_words`.** Objects never move, so a large one can be refused while many words are free in short gaps. A heap where every other small object had died refused 354 words while it was half empty. And a heap that's nearly all live runs a full trace each time that dead cycles fill the rest.
-
-**Don't start the heap at its limit.** Set `max_words`, and leave `initial_words` at its default, or at about what you expect to keep. A heap doesn't trace for room until its first size is spent, so by then the objects that last may be scattered all through it, among dead cycles. With both sizes at 10 million words, a program made 10 million pairs, kept every hundredth and dropped the rest in cycles. It was then refused an object of 500 fields, with 300,000 words in use. With the default first size, early traces kept the pairs close together, and the object was made. If you have to start large, call `collect` well before the heap fills, and keep doing so. Once for each million pairs was enough there.
-
-**To give up sooner, read the statistics.** A heap never refuses an object that fits, so a program that leaks and also makes cycles can spend minutes in traces before it's refused. `used_words` includes dead objects, but just after a trace it's what was reachable. So after making an object, see whether `traces` has gone up, and stop if the heap is still nearly full:
-
-```stet
-// Two rules for giving up on a heap before it refuses an object. Try both after making each one.
-
-import you/deferred { Stats }
-
-// Whether a new trace has left the heap nearly full. `traces_seen` starts at 0.
-pub fn should_give_up(stats: Stats, edit traces_seen: Int, max_words: Int) -> Bool {
-  has_traced = stats.traces > traces_seen
-  traces_seen = stats.traces
-  has_traced and stats.used_words > max_words * 9 / 10
-}
-
-// Whether little was made during the last ten traces. `earlier` starts as the new heap's stats.
-pub fn traces_too_often(stats: Stats, edit earlier: Stats) -> Bool {
-  if stats.traces < earlier.traces + 10 { return false }
-  made_since = objects_made(stats) - objects_made(earlier)
-  earlier = stats
-  made_since < stats.objects / 10
-}
-
-fn objects_made(stats: Stats) -> Int {
-  stats.objects + stats.freed_by_batches + stats.freed_by_traces
-}
-```
-
-At 2,000,000 words, a program that leaked one pair for every 99 that it dropped in cycles was refused after 98 s and 1,595 traces. That rule stopped it after 16 s and 432 traces, and a line at three quarters after 9 s.
-
-**That rule misses a heap of short gaps.** `used_words` doesn't show that the free words are in gaps too short for your objects. At 4,000,001 words, a table of a million pairs lost a random half. Making and dropping 100,000 objects of 31 fields that point at themselves then took 22 s and over 400 traces, against 0.06 s with no limit. The heap was 63% full, so the rule never fired.
-
-In the statistics, `merges` and `traces` then go up together, while `used_words` stays far below `capacity_words`. Each trace adds little to `freed_by_traces`: about 230 there, of 500,000 `objects`. So also check how much gets made between traces, with `traces_too_often`. That stopped the same program after 1 s. It counts the traces that you ask for too, and those for watches. The cure is more slack: with `max_words` a tenth higher, the loop took 0.4 s.
+The heap frees objects and grows by itself. If it can't find room within `max_words`, then `push_new`, `pack` and `make_weak` fail with `OutOfMemory`, and leave the stack as it was. Before you set either limit, read [Running near a limit](#running-near-a-limit).
 
 ## Weak references and notices
 Neither a weak reference nor a watch keeps its object alive, or adds to its count.
@@ -187,13 +156,11 @@ while heap.take_notice() is some(number) { close(number) }
 ```
 
 ## A limit on watches
-Files run out long before memory does. So set `max_watched` to the most objects that may be watched at once, from 0 up. By default there's no limit. Notices that wait don't count toward it, and nor do weak references.
+Files run out long before memory does. So set `max_watched` to the most objects that may be watched at once, from 0 up. Notices that wait don't count toward it, and nor do weak references.
 
 **With a limit, watching can free objects.** A new watch that would go over it runs a batch. If that leaves under a quarter of the places free, a full trace may follow, which finds the watched objects in cycles or with stuck counts. Either may free other dead objects too, and their notices are waiting when the call returns. If there's still no room, `watch` fails with `TooManyWatches`, which gives the limit, and the object is left unwatched. A limit of 0 refuses at once.
 
 Either way the stack is as it was. The object that's being watched, and all that it reaches, lasts through the call even if you've just dropped it, but any other that you've dropped may go. A watch that fits under the limit, or that replaces the object's old watch, frees nothing and is never refused.
-
-**When the trace runs.** It runs at once if the batch left no place free. Otherwise each batch that leaves under a quarter free scores a point for each local, and 16 for each free place. The trace runs when the points since the last trace reach four times the sum of the locals and `used_words`. So the larger the heap, the longer dead objects wait, and the less often a trace finds that live ones hold the places. With 900 of 1,000 places live, beside a list of a million objects, a million more watches ran 3 traces. Dead objects in cycles or with stuck counts can keep up to three quarters of the places until something else runs a trace, so call `collect` if you need their notices sooner.
 
 A file stays open until you take its notice, so take them after each watch. And leave room for one more file than the limit, since it's opened before it's watched:
 
@@ -210,7 +177,57 @@ heap.watch(file, descriptor) catch e {
 while heap.take_notice() is some(number) { close(number) }
 ```
 
-**Leave some slack under `max_watched`.** A full trace visits the whole heap, and one runs for each refusal, and each time that dead cycles fill the places that live objects leave. With a limit of 1,000, making, watching and dropping an object that's in a cycle took 70 ns in an empty heap, and 12 µs beside a million live objects. Once live objects had 999 of the places too, it took 11 ms.
+## Running near a limit
+With the default options, you can skip this section.
+
+### Memory
+`max_words` only limits the objects. The stack, the table, the watches, the notices and the indexes of free blocks and weak references are outside it. If a heap keeps having to *merge* its free words, which takes a walk over the whole heap, it indexes its short gaps instead, until the next trace or merge. That takes 10 to 20 bytes for each gap.
+
+The heap has a *capacity*, which is its size in words, and a *budget*, which is how many words its objects may take before it looks for dead ones. When a new object is over that, or finds no room, the heap runs a batch. If less than a quarter of the budget is then free, in gaps that the object fits, it runs a full trace. If the trace leaves less than half of the budget free, the budget doubles. If the gaps that the object fits come to less than that half, the capacity grows by one budget, or by the object's size if that's more. So the two are equal unless short gaps have made the heap grow. Neither grows past `max_words`. One that has got there only needs room for the one object, which is refused if a trace doesn't find that.
+
+**Leave some slack under `max_words`.** Objects never move, so a large one can be refused while many words are free in short gaps. A heap where every other small object had died refused 354 words while it was half empty. And a heap that's nearly all live runs a full trace each time that dead cycles fill the rest.
+
+**Don't start the heap at its limit.** Set `max_words`, and leave `initial_words` at its default, or at about what you expect to keep. A heap doesn't trace for room until its first size is spent, so by then the objects that last may be scattered all through it, among dead cycles. With both sizes at 10 million words, a program made 10 million pairs, kept every hundredth and dropped the rest in cycles. It was then refused an object of 500 fields, with 300,000 words in use. With the default first size, early traces kept the pairs close together, and the object was made. If you have to start large, call `collect` well before the heap fills, and keep doing so. Once for each million pairs was enough there.
+
+**To give up sooner, read the statistics.** A heap never refuses an object that fits, so it can spend minutes in traces first. These two rules, from demo/giving_up.stet, let you stop before that:
+
+```stet
+// Two rules for giving up on a heap before it refuses an object. Try both after making each one.
+
+import you/deferred { Stats }
+
+// Whether a new trace has left the heap nearly full. `traces_seen` starts at 0.
+pub fn should_give_up(stats: Stats, edit traces_seen: Int, max_words: Int) -> Bool {
+  has_traced = stats.traces > traces_seen
+  traces_seen = stats.traces
+  has_traced and stats.used_words > max_words * 9 / 10
+}
+
+// Whether little was made during the last ten traces. `earlier` starts as the new heap's stats.
+pub fn traces_too_often(stats: Stats, edit earlier: Stats) -> Bool {
+  if stats.traces < earlier.traces + 10 { return false }
+  made_since = objects_made(stats) - objects_made(earlier)
+  earlier = stats
+  made_since < stats.objects / 10
+}
+
+fn objects_made(stats: Stats) -> Int {
+  stats.objects + stats.freed_by_batches + stats.freed_by_traces
+}
+```
+
+`should_give_up` is for a program that leaks and also makes cycles. `used_words` includes dead objects, but just after a trace it's what was reachable. At 2,000,000 words, a program that leaked one pair for every 99 that it dropped in cycles was refused after 98 s and 1,595 traces. This rule stopped it after 16 s and 432 traces, and a line at three quarters after 9 s.
+
+`traces_too_often` is for a heap whose free words are in gaps too short for your objects, which the first rule misses. There `merges` and `traces` go up together, each trace adds little to `freed_by_traces`, and `used_words` stays far below `capacity_words`. At 4,000,001 words, a table of a million pairs lost a random half, which left the heap 63% full. Making and dropping 100,000 objects of 31 fields that point at themselves then took 22 s and over 400 traces, against 0.06 s with no limit. This rule stopped it after 1 s. It counts the traces that you ask for too, and those for watches. The cure is more slack: with `max_words` a tenth higher, the loop took 0.4 s.
+
+### Watches
+A watch at the limit runs a trace at once if its batch left no place free. Otherwise each batch that leaves under a quarter free scores a point for each local, and 16 for each free place. The trace runs when the points since the last trace reach four times the sum of the locals and `used_words`. So the larger the heap, the longer dead objects wait, and the less often a trace finds that live ones hold the places. With 900 of 1,000 places live, beside a list of a million objects, a million more watches ran 3 traces.
+
+**Call `collect` if you need notices sooner.** For as long as each batch frees a quarter of the places, no watch runs a trace. So dead objects in cycles or with stuck counts can keep the other three quarters until something else runs one.
+
+**Leave some slack under `max_watched`.** The fewer places live objects leave, the more often a watch has to make room, and that costs time in two ways.
+- Each of its batches scans the whole stack, even if no trace follows. With 999 of 1,000 places live and 100,000 locals, a watch took 0.7 ms.
+- A full trace visits the whole heap, and one runs for each refusal, and each time that dead cycles fill the places that live objects leave. With a limit of 1,000, making, watching and dropping an object that's in a cycle took 70 ns in an empty heap, and 12 µs beside a million live objects. Once live objects had 999 of the places too, it took 11 ms.
 
 ## Speed
 The times are from test/load.stet, on one core of a small virtual machine, whose timings vary by up to a factor of two. These are its slower runs. Each includes the time in batches and traces.
@@ -226,54 +243,56 @@ The times are from test/load.stet, on one core of a small virtual machine, whose
 | Make and drop a pair that has a watch and a weak reference, and take its notice | 90 ns |
 | Make, watch and drop an object, and take its notice, with `max_watched: 1000` and one in ten in a cycle | 45 ns |
 
-If a heap keeps having to merge its free words to make room, it indexes its short gaps instead, until the next trace or merge. That takes 10 to 20 bytes for each gap, outside `max_words`.
-
 A full trace takes time for the stack, for the objects in the heap, live or dead, and for the memory that has been freed since the last one. It steps over the long stretches that were free already, so a heap that was once large is quick again after one trace.
 
 A batch only looks up the watches and weak references of the objects that it frees. To tell which those are, a heap that has used either keeps a bit for each word, and tests one for each object that it frees. Pairs take about 15% longer beside 100,000 watches and weak references than beside plain objects.
 
 test/interpreter.stet is a whole run: 40 million calls that each make three objects, beside 37 MB of objects that stay. It takes 3.6 to 5 s, including the interpreter's own work, and peaks at 137 MB. Most of that memory is dead cycles, which wait until the budget is spent. With `max_words: 1 << 23` it peaks at 70 MB, and is about a quarter slower.
 
-## What's proved, tested and checked
-**Proved** of the real code, for any sequence of calls on a heap of any size:
-- An object that a local can reach, through any number of fields, is never freed. Its fields hold what you gave it, until `set_field` changes just the one that you name. No field ever points at a freed object.
-- Every count that isn't stuck equals the number of fields that point at its object, and `count` returns that number. Those include the fields of dead objects that haven't been freed yet.
-- A full trace runs only when you call `collect`, or after a batch has recovered too little:
-  - For `watch`, that means that under a quarter of the places under `max_watched` are free.
-  - For `push_new`, `pack` and `make_weak`, it means that the new object is still over the budget, or fits no gap. Until the budget reaches `max_words`, it can also mean that under a quarter of it is free, in gaps that the object fits.
-- The budget starts at the heap's first size, and never goes down.
-- Pushing, popping and setting a local make just that change to the stack. They touch no count and free nothing.
-- After `clear_table`, each object that's left is held by a local or a field, or has a stuck count.
-- After `collect`, only reachable objects are left, and a count is stuck only if seven or more fields point at its object.
-- Objects never overlap, and `used_words` is their total size. It's never more than `capacity_words`, which is never more than `max_words`. That doesn't limit the stack, or the rest of what's kept outside the heap.
-- An `OutOfMemory` leaves the stack as it was, and all that it reaches.
-- `has` is true just when the object at the reference's address has the same tag and the same *stamp*, a 16-bit number that each object gets when it's made. No field or free word can be taken for an object.
-- A weak reference gives the target that it was made with until that's freed, and nil from then on, even if a new object gets the target's address, tag and stamp. `is_weak` is true of just the live objects that `make_weak` made.
-- Freeing a watched object ends its watch, and adds its number to the back of the queue, once. Nothing else adds a notice, and only `take_notice` removes one, from the front. A live object's watch changes only when you give that object to `watch` or `unwatch`.
-- No more objects are ever watched than `max_watched` allows. A watch is refused only if that many watched objects can be reached, from the stack or from the object that's being watched. The error gives the limit, and the object is left unwatched.
-- `watch` leaves the stack as it was, and keeps its object and all that it reaches, whether or not it's refused. If there's no limit, or the watch fits under it or replaces the object's old one, it frees nothing and isn't refused.
-- Weak references and watches keep nothing alive, and add to no count.
-- Every 63-bit integer is read back as it was stored, and none can be taken for a reference.
+## What's proved, and what's only tested
+### Proved
+SPEC.md's three rules are proved of the real code, for any sequence of calls on a heap of any size.
+1. **An object that only a local holds is never freed.** Nor is any that a local can reach through fields. Its fields hold what you gave it, until `set_field` changes just the one that you name.
+2. **Every count that isn't stuck equals the number of fields that point at its object.** Those include the fields of dead objects that haven't been freed yet, and `count` returns that number.
+3. **A full trace runs only when you call `collect`, or after a batch has recovered too little.** For a watch, that means that under a quarter of the places under `max_watched` are free. For a new object, it means that the object is still over the budget, or fits no gap. Until the budget reaches `max_words`, it can also mean that under a quarter of it is free, in gaps that the object fits.
 
-**Where the proofs stop.** They cover the calls that return or fail with `OutOfMemory` or `TooManyWatches`, and don't show that a call ends, how long it takes or that it doesn't panic. Nor do they show that `OutOfMemory` only comes when there's no room, which is tested. They don't cover a freed object that you push, or a reference from another heap: the heap stays consistent, but may take either for the object that now has its address, tag and stamp.
+These are proved as well:
+- **Locals and values.** Pushing, popping and setting a local make just that change to the stack, so they touch no count and free nothing. Every 63-bit integer is read back as it was stored, and none can be taken for a reference. `has` is true just when the object at the reference's address has the same tag and stamp.
+- **Freeing.** No field ever points at a freed object. After `clear_table`, each object that's left is held by a local or a field, or has a stuck count. After `collect`, only reachable objects are left, and a count is stuck only if seven or more fields point at its object.
+- **Memory.** Objects never overlap, and `used_words` is their total size. It's never more than `capacity_words`, which is never more than `max_words`. The budget starts at the heap's first size, and never goes down. An `OutOfMemory` leaves the stack as it was, and all that it reaches.
+- **Weak references.** One gives the target that it was made with until that's freed, and nil from then on, even if a new object gets the target's address, tag and stamp. `is_weak` is true of just the live objects that `make_weak` made. Neither they nor watches keep anything alive, or add to a count.
+- **Notices.** Freeing a watched object ends its watch, and adds its number to the back of the queue, once. Nothing else adds a notice, and only `take_notice` removes one, from the front. A live object's watch changes only when you give that object to `watch` or `unwatch`.
+- **The limit on watches.** No more objects are ever watched than `max_watched` allows. A watch is refused only if that many watched objects can be reached, from the stack or from its object, which is then left unwatched. Either way, `watch` leaves the stack as it was, and keeps its object and all that it reaches. A watch that fits, or that replaces the object's old one, frees nothing and isn't refused.
 
-The claims are in deferred.stet. They're about a picture of the heap that only proofs have (graph.stet), and space.stet proves that the real words agree with it. counts.stet says what the counts, the holder bits and the table have to keep true, tracking.stet does that for weak references and watches, and routes.stet says what "reach" means. proofs/ has the reasoning, which you needn't read to trust the claims.
+The proofs cover the calls that return or fail with `OutOfMemory` or `TooManyWatches`. They don't show that a call ends, how long it takes or that it doesn't panic. They don't cover a freed object that you push, or a reference from another heap: the heap stays consistent, but may take either for the object that now has its address, tag and stamp.
 
-**Only tested,** by examples, by large runs, and by comparing the heap after every step with a plain version of the spec (tests/model.tests). That has objects of up to 1,021 fields, and heaps that fill up at up to 8,000 words.
-- Correct calls end, and don't panic.
-- Between traces, a count sticks only when a seventh field points at its object.
-- A batch leaves dead cycles and objects with stuck counts alone.
-- A batch runs by itself when enough objects are parked, and not before unless the heap has filled up or a new watch is at the limit.
-- A full heap does trace when the batch recovered too little, and its budget and capacity grow just as described above.
-- A new watch at the limit runs one batch, and a trace just when the points above call for one. It runs neither if the limit is 0.
-- When over three quarters of the places are held, dead objects give theirs up before the batches have cost eight traces, and live ones bring on few traces (tests/watch_cost.tests).
-- The capacity stays within 16 times the most that was reachable, in the programs that tests/room_cost.tests draws. Objects never move, so a program that sets out to leave short gaps can do worse.
-- Short-lived objects in a heap near its limit seldom cause a *merge*, which walks the whole heap to put its free words together. Nor does enlarging the records of a heap that was once full, in any order.
-- A trace in a heap that was once large takes about as long as in one that stayed small (test/timed/trace_time.stet).
-- No free word is lost, and an object is refused only if it fits in no gap between the reachable ones.
-- A stamp doesn't repeat within 65,536 objects.
-- The notices from one batch or one trace come newest watch first, and a call that runs both gives the batch's first.
-- Watches and weak references whose objects stay don't double the time that short-lived pairs take.
-- The numbers of objects, batches, traces, merges, watched objects and notices in `stats`.
+### Only tested
+The tests are examples, large runs, and a comparison after every step with a plain version of the spec (tests/model.tests). That has objects of up to 1,021 fields, and heaps that fill up at up to 8,000 words.
+- **Calls.** Correct calls end, and don't panic. A stamp doesn't repeat within 65,536 objects. `stats` gives the right numbers of objects, batches, traces, merges, watched objects and notices.
+- **Counts and batches.** Between traces, a count sticks only when a seventh field points at its object. A batch leaves dead cycles and objects with stuck counts alone. One runs by itself when enough objects are parked, and not before unless the heap has filled up or a new watch is at the limit.
+- **A full heap.** It does trace when the batch recovered too little, and its budget and capacity grow just as described above. No free word is lost, and `OutOfMemory` only comes if the object fits in no gap between the reachable ones. The capacity stays within 16 times the most that was reachable, in the programs that tests/room_cost.tests draws, though one that sets out to leave short gaps can do worse.
+- **Watches.** A new watch at the limit runs one batch, and a trace just when the points above call for one. It runs neither if the limit is 0. The notices from one batch or one trace come newest watch first, and a call that runs both gives the batch's first.
+- **Costs.** Short-lived objects in a heap near its limit seldom cause a merge, and nor does enlarging the records of a heap that was once full. A trace in a heap that was once large takes about as long as in one that stayed small. When over three quarters of the places for watches are held, dead objects give theirs up before the batches have cost eight traces, and live ones bring on few traces. Watches and weak references whose objects stay don't double the time that short-lived pairs take.
 
-**Checked at run time,** with a panic: a slot or a field that doesn't exist, an integer that needs more than 63 bits, a freed object (as above), anything but an object given to `make_weak`, `watch` or `unwatch`, and anything but a weak reference given to `read_weak`.
+### Checked at run time
+A call panics if it's given a slot or a field that doesn't exist, an integer that needs more than 63 bits, or a freed object (as above). `make_weak`, `watch` and `unwatch` panic on anything but an object, and `read_weak` on anything but a weak reference.
+
+## Working on this package
+`stet test` runs the tests, and `stet prove` proves the claims. A change has to pass `stet prove --thorough` and `stet test --thorough --scripts`. NOTES.md lists the rules that it has to keep.
+
+| Files | What's there |
+|-|-|
+| deferred.stet | The public calls, and the claims that users rely on |
+| making.stet | Making an object, and when a batch is due |
+| full_heap.stet, merger.stet | When a full heap traces or grows, and when it joins or merges its gaps |
+| watch_limit.stet | When a watch at the limit traces |
+| objects.stet, batch.stet | The counts, the table, and the work of a batch and a trace |
+| space.stet, layout.stet | The free memory, and the bits of each kind of word |
+| stack.stet, watches.stet, weak.stet | What's kept outside the heap |
+| graph.stet, counts.stet, routes.stet, tracking.stet | The picture of the heap that the claims are about. space.stet proves that the real words agree with it |
+| proofs/ | The reasoning, which you needn't read to trust the claims |
+
+Tests have three homes:
+- A .tests file beside a module tests that module's private parts.
+- **tests/** tests a heap through its calls, with a file for each topic, so most new tests go there. They share tests/helpers.stet. tests/readme.tests checks this page's whole programs against demo/, and tries its advice on memory.
+- **test/** has programs that are too large for a test or need a real clock, and only `--scripts` runs them. They share test/common.stet. Those in test/timed/ have to be optimized, so test/timed.sh builds and runs them.
